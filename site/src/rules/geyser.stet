@@ -1,0 +1,22 @@
+// The two geysers, and a pair of values with one for each of them.
+
+pub table Geyser | title: Str {
+  small          | "Pip"
+  big            | "Old Thunder"
+}
+
+pub fn Geyser.neighbor(self) -> Geyser {
+  match self {
+    :small => :big
+    :big => :small
+  }
+}
+
+pub data Pair<T> { small: T, big: T }
+
+pub fn Pair.at(self, geyser: Geyser) -> edit T {
+  match geyser {
+    :small => @small
+    :big => @big
+  }
+}
