@@ -1,0 +1,77 @@
+// The channels that the player has dug.
+import ./channel { Embers }
+import ./geyser { Geyser }
+import ./ground { Ground, Square }
+
+// There's room for two routes. One belongs to a geyser only once it has reached that geyser's vent.
+pub type Slot = Int where 0 <= it <= 1
+pub const slots: List<Slot> = [0, 1]
+
+// Each route lists its squares in order, starting beside the spring.
+pub type Plan { pub readonly ground: Ground, pub readonly routes: [List<Square>; 2] }
+  claim is_sound(@ground, @routes[0]) and is_sound(@ground, @routes[1])
+  claim every square in @routes[0] { not @routes[1].has(square) }
+
+// A route runs unbroken from the spring, avoids the rock and itself, and stops at any vent.
+spec fn is_sound(ground: Ground, route: [Square]) -> Bool {
+  every i in 0..route.size {
+    route[i].touches(if i == 0 { ground.spring } else { route[i - 1] })
+      and route[i] != ground.spring
+      and not ground.magma.has(route[i])
+      and not ground.granite.has(route[i])
+      and every earlier in 0..i {
+        route[earlier] != route[i] and ground.vent_at(route[earlier]) is none
+      }
+  }
+}
+
+pub fn Plan.new(take ground: Ground) -> Plan { Plan { ground, routes: [[], []] } }
+
+pub fn Plan.tip(self, slot: Slot) -> Square { @routes[slot].last() else @ground.spring }
+
+pub fn Plan.is_finished(self, slot: Slot) -> Bool { @ground.vent_at(@tip(slot)) is not none }
+
+pub fn Plan.slot_at(self, square: Square) -> Slot? {
+  if @routes[0].has(square) { 0 } else if @routes[1].has(square) { 1 } else { none }
+}
+
+pub fn Plan.slot_of(self, geyser: Geyser) -> Slot? {
+  slots.first_where(slot => @ground.vent_at(@tip(slot)) == geyser)
+}
+
+pub fn Plan.is_connected(self, geyser: Geyser) -> Bool { @slot_of(geyser) is not none }
+
+// How hot each square of a geyser's channel is. There are none until it's connected.
+pub fn Plan.embers_along(self, geyser: Geyser) -> List<Embers> {
+  slot = @slot_of(geyser) else return []
+  @routes[slot].map(square => @ground.embers(square))
+}
+
+pub fn Plan.can_dig(self, slot: Slot, square: Square) -> Bool {
+  square.touches(@tip(slot))
+    and not @is_finished(slot)
+    and @ground.is_diggable(square)
+    and @slot_at(square) is none
+}
+
+// Returns false if the route can't go there.
+pub fn Plan.dig(edit self, slot: Slot, square: Square) -> Bool {
+  claim if result {
+    @routes[slot] == old @routes[slot] + [square]
+  } else {
+    identical(self, old self)
+  }
+
+  claim @routes[1 - slot] == old @routes[1 - slot]
+
+  if not @can_dig(slot, square) { return false }
+  @routes[slot].push(square)
+  true
+}
+
+// Fills in all of a route but its first `kept` squares.
+pub fn Plan.cut_back(edit self, slot: Slot, kept: Size) {
+  claim @routes[1 - slot] == old @routes[1 - slot]
+
+  @routes[slot].truncate(kept)
+}
