@@ -1,0 +1,54 @@
+import ./helpers { square, test_ground }
+import ./steps
+
+// The routes that are left by pressing on the first square and dragging through the rest.
+fn after(routes: [Text], path: [Square]) -> List<Text> {
+  var stroke = begin(steps.to_plan(test_ground, routes), path[0]) else panic("it didn't begin")
+  for target in path[1..] { stroke.drag_to(target) }
+  steps.of_plan(stroke.outcome())
+}
+
+const spring = square(7, 6)
+const both: List<Text> = ["LLUUUUUU", "RRUUUUUU"]
+
+test "a quick drag digs the squares that it skipped, and stops at the vent" {
+  expect after([], [spring, square(5, 6), square(5, 0), square(3, 0)]) == ["LLUUUUUU", ""]
+}
+
+test "rock stops the spade, which can go on round it" {
+  expect after([], [spring, square(7, 0)]) == ["UU", ""]
+  expect after([], [spring, square(7, 0), square(8, 1)]) == ["UURUUU", ""]
+}
+
+test "dragging back fills the route in" {
+  expect after(both, [square(5, 0), square(5, 4)]) == ["LLUU", "RRUUUUUU"]
+  expect after(both, [square(9, 0), spring]) == ["LLUUUUUU", ""]
+}
+
+test "pressing on a route, or tracing along it, changes nothing" {
+  expect after(both, [square(5, 3)]) == both
+  expect after(both, [spring, square(9, 6), square(9, 4)]) == both
+}
+
+test "a detour that comes back to the old route keeps the rest of it" {
+  expect after(both, [square(5, 4), square(3, 4)])[0] == "LLUULL"
+  expect after(both, [square(5, 4), square(3, 4), square(3, 3), square(5, 3)])[0] == "LLUULLURRUUU"
+}
+
+test "a press just past a loose end makes it longer, and one in open ground does nothing" {
+  expect after(["LU"], [square(7, 5)]) == ["LUR", ""]
+  expect after(["LU"], [square(8, 6)]) == ["LU", "R"]
+  expect begin(steps.to_plan(test_ground, ["LU"]), square(12, 2)) is none
+}
+
+test "a new route replaces a loose one only if there's no room, and never a finished one" {
+  expect after(["LL"], [spring, square(7, 5)]) == ["LL", "U"]
+  expect after(["LL", "RRUUUUUU"], [spring, square(7, 5)]) == ["U", "RRUUUUUU"]
+  expect after(both, [spring, square(7, 5)]) == both
+}
+
+test "no stroke changes both routes" (start: Square, path: List<Square>) {
+  first = each(spring, square(5, 3), square(9, 0))
+  routes = after(both, [first, start] + path)
+  expect routes[0] == both[0] or routes[1] == both[1]
+}
