@@ -1,10 +1,7 @@
-import ./geyser { Geyser }
 import ./ground { Column, Ground, Row, Square }
-
-// Reads eruptions that are written as in "ssB".
-pub fn order_of(letters: Str) -> List<Geyser> {
-  letters.bytes.map(letter => if letter == 'B' { Geyser.big } else { Geyser.small })
-}
+import ./parks { Park }
+import ./steps
+import ./trial { Setup }
 
 pub const test_ground = Ground.from_map("""
   .....s...B.....
@@ -17,3 +14,21 @@ pub const test_ground = Ground.from_map("""
   """)
 
 pub fn square(column: Column, row: Row) -> Square { Square { column, row } }
+
+// These were found by a search, with a separate simulator.
+pub fn solution(park: Park) -> List<Text> {
+  match park {
+    :opening_day => ["LLUUULLUUU", "RRURUUUURU"]
+    :taking_turns => ["UULLLLUULUU", "RRUUUUUU"]
+    :three_cheers => ["LUUUUUU", "URRURRRRUUUU"]
+    :upstaged => ["UUUUUULLL", "RUUUUUURRRR"]
+    :drought => ["LLUUUULUU", "UURRRUUUU"]
+    :long_way => ["UUURRUUURRRRR", "RUURRRRRRRRRRUURUU"]
+    :double_act => ["LUUUUUULL", "RUUURRUUU"]
+  }
+}
+
+pub fn setup_with(park: Park, routes: [Text]) -> Setup {
+  fresh = park.fresh_setup()
+  Setup { ..fresh, plan: steps.to_plan(fresh.plan.ground, routes) }
+}

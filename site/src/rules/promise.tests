@@ -1,4 +1,4 @@
-import ./helpers { order_of }
+import ./geyser { order_of }
 
 fn verdict(round: Str, order: Str) -> Verdict { judge(order_of(round), order_of(order)) }
 

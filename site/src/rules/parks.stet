@@ -1,0 +1,106 @@
+// The puzzles, in the order that they're offered.
+import ./basin { Flow }
+import ./geyser
+import ./ground { Ground }
+import ./steps
+import ./trial { Setup }
+
+pub table Park | title: Str       | flow: Flow | round: Str {
+  opening_day  | "Opening Day"    | 10         | "ssB"
+  taking_turns | "Taking Turns"   | 10         | "sB"
+  three_cheers | "Three Cheers"   | 10         | "sssB"
+  upstaged     | "Upstaged"       | 8          | "sBB"
+  drought      | "The Drought"    | 3          | "ssB"
+  long_way     | "Long Way Round" | 10         | "ssBsB"
+  double_act   | "Double Act"     | 6          | "ssBB"
+}
+
+// The park as the player first finds it. The first one has a channel to learn from.
+pub fn Park.fresh_setup(self) -> Setup {
+  routes: List<Text> = if self == :opening_day { ["", "RRURUUUURU"] } else { [] }
+  Setup {
+    plan: steps.to_plan(Ground.from_map(map_of(self)), routes),
+    flow: @flow,
+    round: geyser.order_of(@round),
+  }
+}
+
+pub fn Park.next(self) -> Park? { Park.all.get(Int(self) + 1) }
+
+pub table ranger_tip(park: Park) -> Str {
+  :opening_day  => "Old Thunder is plumbed already. Give Pip a channel that boils about twice as often."
+  :taking_turns => "Their paces needn't match exactly. A stolen refill can hold two geysers in step."
+  :three_cheers => "Short and hot is quick. Every cold square is ten more barrels to boil."
+  :upstaged     => "Today the big one is the busy one, so keep Pip back from the fire."
+  :drought      => "The spring is down to a trickle, and every stolen refill costs a long wait."
+  :long_way     => "That's three for Pip to every two for Old Thunder. Leave room for both to pass."
+  :double_act   => "No two steady clocks can do this. Let each geyser trip the other up."
+}
+
+fn map_of(park: Park) -> Str {
+  match park {
+    :opening_day => """
+      ...s.......B...
+      ...............
+      .*.............
+      .**............
+      ..*.........**.
+      ............*..
+      .......O.......
+      """
+    :taking_turns => """
+      ..s......B.....
+      ...............
+      ......##...**..
+      .*....##...**..
+      ...............
+      ...#...........
+      .......O.......
+      """
+    :three_cheers => """
+      .....s......B..
+      ...............
+      ...*....##.....
+      ...*....##....*
+      ..............*
+      ..##*..........
+      ......O....*...
+      """
+    :upstaged => """
+      ...s.......B...
+      .*.............
+      .*......*......
+      .....#..*....*.
+      .....#.........
+      ..........**...
+      ......O........
+      """
+    :drought => """
+      ....s.....B....
+      ...............
+      ..*....#....*..
+      ..*....#....*..
+      ...............
+      ....*.....*....
+      .......O.......
+      """
+    :long_way => """
+      ........s....B.
+      ...............
+      ..*..##...*....
+      .....##...*....
+      ...............
+      .............*.
+      .O...###*......
+      """
+    :double_act => """
+      ....s.....B....
+      ...............
+      ..*....*....*..
+      ..*....*....*..
+      ...............
+      ...#*.....*#...
+      .......O.......
+      """
+  }
+}

@@ -1,0 +1,9 @@
+import ./helpers { setup_with, solution }
+import ./trial { Trial }
+
+test "every park can be solved, and none is solved to begin with" {
+  for park in Park.all {
+    expect Trial(setup_with(park, solution(park))).verdict == :kept
+    expect Trial(park.fresh_setup()).verdict != :kept
+  }
+}

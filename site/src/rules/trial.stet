@@ -1,0 +1,44 @@
+// What happens when a plan is tried for a day.
+import ./basin { Basin, Flow }
+import ./channel { Embers }
+import ./day { Day, Eruption, Minute, warm_up_minutes }
+import ./geyser { Geyser }
+import ./plan { Plan }
+import ./promise { Round, Verdict }
+
+// Everything that decides how a day goes. Nothing is left to chance.
+pub data Setup { plan: Plan, flow: Flow, round: Round }
+
+pub type Trial {
+  pub readonly round: Round,
+  pub readonly day: Day,
+  pub readonly verdict: Verdict,
+  // The eruptions that the visitors see, and what was promised in place of each.
+  pub readonly seen: List<Eruption>,
+  pub readonly promised: List<Geyser>,
+}
+  claim @verdict == promise.judge(@round, @day.order_after_warm_up())
+
+pub fn Trial.new(setup: Setup) -> Trial {
+  plan = setup.plan
+  whole_day = Day(Basin(setup.flow, plan.embers_along(:small), plan.embers_along(:big)))
+  order = whole_day.order_after_warm_up()
+  Trial {
+    round: setup.round,
+    verdict: promise.judge(setup.round, order),
+    seen: whole_day.eruptions(from: warm_up_minutes),
+    promised: promise.promised(setup.round, order),
+    day: whole_day,
+  }
+}
+
+// The position of the eruption that broke the promise, if that has happened by the given time.
+pub fn Trial.slip_by(self, minute: Minute) -> Size? {
+  :out_of_turn(position) = @verdict else return none
+  if @seen[position].minute <= minute { position } else { none }
+}
+
+// The minutes between a channel's eruptions if it had the spring to itself.
+pub fn pace_alone(flow: Flow, squares: [Embers]) -> Minute? {
+  Day(Basin(flow, squares, [])).eruptions().first()?.minute
+}
