@@ -22,6 +22,8 @@ html, body, .page { background: #f1e6cf; color: var(--ink) }
 .masthead { display: flex; align-items: center; gap: 0.25rem }
 .masthead h1 { flex: 1; font-size: clamp(1.05rem, 4.2vw, 1.5rem); font-weight: 700; color: #234a3e }
 
+main { display: grid; grid-template-columns: minmax(0, 1fr) 22rem; gap: 0.75rem 1rem; align-items: start }
+
 .field {
   overflow: hidden;
   border-radius: 12px;
@@ -30,4 +32,24 @@ html, body, .page { background: #f1e6cf; color: var(--ink) }
 }
 
 canvas { display: block; width: 100% }
-#cutaway { aspect-ratio: 900 / 620 }
+#cutaway { aspect-ratio: 900 / 620; cursor: crosshair; touch-action: none; user-select: none }
+
+.for-small { --geyser: #0b7a6b }
+.for-big { --geyser: #7040a8 }
+
+.panel {
+  padding: 0.65rem 0.75rem;
+  border-radius: 10px;
+  background: var(--paper);
+  box-shadow: 0 0 0 1px var(--rule);
+  font-size: 0.85rem;
+}
+.panel h2 { font-size: 1rem; font-weight: 700 }
+.panel p, .panel dt { color: var(--faint-ink) }
+.panel dd { margin: 0; font-weight: 600; font-variant-numeric: tabular-nums }
+
+.gauges { display: grid; grid-template-columns: 1fr 1fr; gap: 0.75rem }
+.geyser { border-top: 4px solid var(--geyser) }
+.geyser h2 { color: var(--geyser) }
+.geyser dl { display: grid; grid-template-columns: auto auto; gap: 0.1rem 0; white-space: nowrap }
+.geyser dd { text-align: end }

@@ -1,11 +1,18 @@
 // A puzzle in which the player digs channels, so that two geysers erupt in a promised order.
+import widgets/toasts
+import ./rules/geyser { Geyser }
 import ./views/cutaway { Cutaway }
+import ./views/gauges { GeyserCard }
 
 view Page() {
   <div class="page light">
     <header class="masthead"><h1>"Plumbing for Two Geysers"</h1></header>
     <main>
       <div class="field"><Cutaway/></div>
+      <div class="gauges">
+        for geyser in Geyser.all { <GeyserCard geyser={geyser}/> }
+      </div>
     </main>
+    <toasts.ToastList/>
   </div>
 }

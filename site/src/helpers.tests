@@ -22,3 +22,26 @@ pub fn color_of(tab: BrowserTab, column: Int, row: Int) -> TestColor {
   (x, y) = place_of(tab, column, row)
   tab.color_at(cutaway, x, y)
 }
+
+pub fn point_at(tab: BrowserTab, square: (Int, Int)) {
+  (x, y) = place_of(tab, square.0, square.1)
+  tab.point_at(cutaway, x, y)
+}
+
+// Presses on the first square and moves through the rest, without letting go.
+pub fn hold(tab: BrowserTab, path: [(Int, Int)]) {
+  point_at(tab, path[0])
+  tab.pointer_down()
+  for square in path[1..] { point_at(tab, square) }
+}
+
+pub fn dig(tab: BrowserTab, path: [(Int, Int)]) {
+  hold(tab, path)
+  tab.pointer_up()
+}
+
+// Two channels for Pip in the first park. One keeps the promise, and the other is too hot.
+pub const winning_path = [(7, 6), (5, 6), (5, 3), (3, 3), (3, 0)]
+pub const hasty_path = [(7, 6), (3, 6), (3, 0)]
+
+pub fn pip_figures(tab: BrowserTab) -> List<Text> { tab.texts(css(".geyser.for-small dd")) }

@@ -58,3 +58,14 @@ pub fn scatter(item: Int, quality: Int) -> F64 {
 }
 
 pub fn fraction(number: F64) -> F64 { number - number.floor() }
+
+// A few words in a capsule, centered on a point.
+pub fn tag(pen: Pen, words: Str, at: Point, color: Str, background: Str) {
+  pen.font = "bold 14px system-ui, sans-serif"
+  pen.text_align = :center
+  pen.text_baseline = :middle
+  half = pen.measure_text(words).width / 2.0
+  line(pen, [at.plus(-half, 0.0), at.plus(half, 0.0)], 22.0, background)
+  pen.fill_style = color
+  pen.fill_text(words, at.x, at.y + 1.0)
+}

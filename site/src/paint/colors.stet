@@ -1,3 +1,5 @@
+import ../rules/geyser { Geyser }
+
 pub data Color { red: F64, green: F64, blue: F64 }
 
 pub fn Color.new(hex: u32) -> Color {
@@ -16,3 +18,14 @@ pub fn blend(stops: [Color], share: F64) -> Text {
 }
 
 expect blend([Color(0x000000), Color(0x102030), Color(0xffffff)], 0.25) == "rgb(8 16 24)"
+
+// Each geyser has a color for dark ground, and one for paper, which style.css repeats.
+pub table bright(geyser: Geyser) -> Str {
+  :small => "#5fd4bd"
+  :big   => "#c9a2f2"
+}
+
+pub table deep(geyser: Geyser) -> Str {
+  :small => "#0b7a6b"
+  :big   => "#7040a8"
+}

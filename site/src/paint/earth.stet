@@ -10,10 +10,6 @@ pub fn paint(pen: Pen, ground: Ground, seconds: F64) {
   paint_layers(pen)
   paint_glow(pen, ground)
   paint_grid(pen)
-  for square in all_squares {
-    if ground.is_diggable(square) { paint_embers(pen, center(square), ground.embers(square)) }
-  }
-
   paint_granite(pen, ground.granite)
   paint_magma(pen, ground.magma, seconds)
   pen.fill_style = "#33262a"
@@ -58,7 +54,14 @@ fn paint_grid(pen: Pen) {
   for row in 1..rows { pen.fill_rect(0, surface + F64(row) * square_size, width, 1) }
 }
 
-fn paint_embers(pen: Pen, middle: Point, count: Int) {
+// These go over the channels, so that the player can count the ones that a channel passes.
+pub fn paint_embers(pen: Pen, ground: Ground) {
+  for square in all_squares {
+    if ground.is_diggable(square) { paint_ember_row(pen, center(square), ground.embers(square)) }
+  }
+}
+
+fn paint_ember_row(pen: Pen, middle: Point, count: Int) {
   for ember in 0..count {
     at = middle.plus(F64(2 * ember + 1 - count) * 6.0, 0.0)
     corners = [at.plus(0.0, -7.0), at.plus(4.0, 1.0), at.plus(0.0, 5.0), at.plus(-4.0, 1.0)]

@@ -6,7 +6,7 @@ pub type Stroke {
   // The plan, with the held route ending at the spade.
   dug: Plan,
   // A stroke that starts on the spring holds no route until it moves off.
-  held: Slot? = none,
+  pub readonly held: Slot? = none,
   // What the route had from the place where it was picked up. Coming back to this rejoins it.
   pub readonly tail: List<Square> = [],
 }
@@ -34,7 +34,7 @@ fn Stroke.pick_up(edit self, slot: Slot, square: Square) {
   @dug.cut_back(slot, position + 1)
 }
 
-pub fn Stroke.spade(self) -> Square {
+fn Stroke.spade(self) -> Square {
   if @held is some(slot) { @dug.tip(slot) } else { @dug.ground.spring }
 }
 

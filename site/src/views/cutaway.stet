@@ -2,9 +2,12 @@
 import browser
 import ../paint/brush { Pen }
 import ../paint/earth
+import ../paint/guides
 import ../paint/landscape
 import ../paint/layout
+import ../paint/tunnels
 import ../state/game
+import ../state/spade
 
 pub view Cutaway() {
   <canvas
@@ -12,6 +15,11 @@ pub view Cutaway() {
     role="img"
     aria-label="The ground"
     on.mount={await animate(element)}
+    on.pointerdown={spade.press(event)}
+    on.pointermove={spade.move(event)}
+    on.pointerup={spade.release(event)}
+    on.pointercancel={spade.interrupt(event)}
+    on.pointerleave={spade.hide_cursor()}
   ></canvas>
 }
 
@@ -25,7 +33,14 @@ fn animate(canvas: HTMLCanvasElement) {
 }
 
 fn paint(pen: Pen, seconds: F64) {
+  plan = game.setup.plan
   brush.fit(pen, layout.width, layout.height)
   landscape.paint(pen, 0.0, seconds)
-  earth.paint(pen, game.setup.plan.ground, seconds)
+  earth.paint(pen, plan.ground, seconds)
+  if game.digging is some(stroke) { guides.paint_old_course(pen, stroke.tail) }
+  tunnels.paint(pen, plan)
+  earth.paint_embers(pen, plan.ground)
+  tunnels.paint_ends(pen, plan.ground)
+  guides.paint_invitations(pen, plan, seconds)
+  if spade.cursor is some(square) { guides.paint_cursor(pen, square) }
 }

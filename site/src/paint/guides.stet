@@ -1,0 +1,47 @@
+// Marks that show the player where to dig.
+import browser
+import ../rules/geyser { Geyser }
+import ../rules/ground { Square }
+import ../rules/plan { Plan, slots }
+import ./brush { Pen, disc, fraction, line, ring, tag }
+import ./layout { Point, center, square_size }
+
+const chalk = "#fff6dc"
+
+// Pulses where the next drag could begin, and at each vent that's still waiting.
+pub fn paint_invitations(pen: Pen, plan: Plan, seconds: F64) {
+  waiting = Geyser.all.filter(geyser => not plan.is_connected(geyser))
+  for geyser in waiting {
+    pulse(pen, center(plan.ground.vents.at(geyser)), 18.0, seconds)
+  }
+
+  loose = slots.filter(slot => not plan.is_finished(slot) and not plan.routes[slot].is_empty())
+  for slot in loose {
+    disc(pen, center(plan.tip(slot)), 8.0, chalk)
+    pulse(pen, center(plan.tip(slot)), 18.0, seconds)
+  }
+
+  if loose.is_empty() and waiting.first() is some(geyser) {
+    spring = center(plan.ground.spring)
+    pulse(pen, spring, 32.0, seconds)
+    below = Point(max(spring.x, 140.0), spring.y + 40.0)
+    tag(pen, "Drag from here to {geyser.title}", below, "#33262a", chalk)
+  }
+}
+
+fn pulse(pen: Pen, at: Point, radius: F64, seconds: F64) {
+  spread = fraction(seconds * 0.7 + 0.3)
+  ring(pen, at, radius + 16.0 * spread, 3.0, "rgb(255 246 220 / {1.0 - spread})")
+}
+
+// The old course of a route that's being redrawn, which the spade can rejoin.
+pub fn paint_old_course(pen: Pen, squares: [Square]) {
+  line(pen, squares.map(square => center(square)), 26.0, "#fff6dc45")
+}
+
+pub fn paint_cursor(pen: Pen, square: Square) {
+  corner = center(square).plus(-square_size / 2.0, -square_size / 2.0)
+  pen.stroke_style = chalk
+  pen.line_width = 2
+  pen.stroke_rect(corner.x + 2.0, corner.y + 2.0, square_size - 4.0, square_size - 4.0)
+}

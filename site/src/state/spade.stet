@@ -1,0 +1,63 @@
+// Turns what the player does on the cutaway into strokes.
+import widgets/toasts
+import ../paint/layout { Point }
+import ../rules/geyser { Geyser }
+import ../rules/ground { Square }
+import ./game
+
+pub var cursor: Square? = none
+
+// The pointer that began the stroke. A second finger mustn't move or end it.
+var owner: Int? = none
+
+pub fn press(event: PointerEvent) {
+  if event.button != 0 or (@owner is not none and @owner != event.id) { return }
+  @owner = event.id
+  lower(square_under(event))
+}
+
+pub fn move(event: PointerEvent) {
+  if not event.touch { @cursor = square_under(event) }
+  if @owner == event.id { game.continue_stroke(square_under(event)) }
+}
+
+pub fn release(event: PointerEvent) {
+  if @owner != event.id { return }
+  @owner = none
+  lift()
+}
+
+pub fn interrupt(event: PointerEvent) {
+  if @owner != event.id { return }
+  @owner = none
+  game.cancel_stroke()
+}
+
+pub fn hide_cursor() { @cursor = none }
+
+fn square_under(event: PointerEvent) -> Square {
+  scale = layout.width / event.width
+  layout.nearest_square(Point(event.x * scale, event.y * scale))
+}
+
+fn lower(square: Square) {
+  if not game.begin_stroke(square) { advise() }
+}
+
+fn lift() {
+  if game.digging is some(stroke) and stroke.held is none { advise() }
+  game.finish_stroke()
+}
+
+// Says what to try after a press that dug nothing, and doesn't repeat it while it's showing.
+action advise() {
+  skip if running
+
+  if Geyser.all.all(geyser => game.setup.plan.is_connected(geyser)) {
+    toasts.show("Both channels are dug. Drag from any part of one to change its course.")
+  } else {
+    toasts.show("Drag from the spring, or from a channel, up to a geyser.")
+  }
+
+  await sleep(5s)
+}

@@ -1,0 +1,73 @@
+import test_tabs { BrowserTab, css }
+import ../helpers {
+  color_of, cutaway, dig, hasty_path, open_game, pip_figures, place_of, point_at, winning_path,
+}
+
+with test_tabs
+
+test "a drag from the spring to a vent digs a channel, and its card gives its figures" {
+  tab = open_game()
+  expect tab.texts(css(".geyser.for-big dd")) == ["100 barrels", "3 embers", "139 min"]
+  expect tab.is_visible("No channel reaches it yet.") and color_of(tab, 5, 5).r > 80
+  dig(tab, winning_path)
+  expect pip_figures(tab) == ["100 barrels", "7 embers", "65 min"]
+  expect color_of(tab, 5, 5).r < 80
+
+  // Once it's let go, the pointer digs no more.
+  point_at(tab, (5, 5))
+  expect pip_figures(tab) == ["100 barrels", "7 embers", "65 min"]
+}
+
+test "a detour makes a channel hold more, and one that meets no embers is too cold" {
+  tab = open_game()
+  dig(tab, [(7, 6), (5, 6), (5, 0), (3, 0)])
+  expect pip_figures(tab) == ["100 barrels", "0 embers", "too cold"]
+  dig(tab, [(5, 3), (6, 3), (6, 2), (5, 2)])
+  expect pip_figures(tab) == ["120 barrels", "0 embers", "too cold"]
+}
+
+test "a drag that runs on into the sky ends at the vent" {
+  tab = open_game()
+  dig(tab, [(7, 6), (3, 6), (3, -2)])
+  expect pip_figures(tab) == ["100 barrels", "12 embers", "40 min"]
+}
+
+test "presses that dig nothing get one piece of advice" {
+  tab = open_game()
+  dig(tab, [(5, 2)])
+  dig(tab, [(3, 0), (3, 3)])
+  expect tab.count(css(".toast")) == 1 and tab.has_text(css(".toast"), "Drag from the spring")
+}
+
+test "a third channel is refused" {
+  tab = open_game()
+  dig(tab, hasty_path)
+  dig(tab, [(7, 6), (7, 3)])
+  expect tab.has_text(css(".toast"), "Both channels are dug.")
+  expect pip_figures(tab) == ["100 barrels", "12 embers", "40 min"]
+}
+
+fn slide(tab: BrowserTab, path: [(Int, Int)], finger: Int) {
+  for i, square in path {
+    (x, y) = place_of(tab, square.0, square.1)
+    if i == 0 {
+      tab.finger_down(cutaway, x, y, finger: finger)
+    } else {
+      tab.finger_move(cutaway, x, y, finger: finger)
+    }
+  }
+}
+
+test "a second finger is ignored, and a touch that's interrupted digs nothing" {
+  tab = open_game()
+  slide(tab, hasty_path, 1)
+  slide(tab, [(9, 6), (3, 5)], 2)
+  tab.finger_up(finger: 2)
+  expect pip_figures(tab) == ["100 barrels", "12 embers", "40 min"]
+  tab.cancel_touch()
+  expect pip_figures(tab).is_empty() and tab.count(css(".geyser.for-big dd")) == 3
+
+  slide(tab, winning_path, 1)
+  tab.finger_up()
+  expect pip_figures(tab) == ["100 barrels", "7 embers", "65 min"]
+}
