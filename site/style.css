@@ -53,3 +53,37 @@ canvas { display: block; width: 100% }
 .geyser h2 { color: var(--geyser) }
 .geyser dl { display: grid; grid-template-columns: auto auto; gap: 0.1rem 0; white-space: nowrap }
 .geyser dd { text-align: end }
+
+.meters {
+  display: grid;
+  grid-template-columns: 1fr 3.6rem;
+  align-items: center;
+  margin-top: 0.35rem;
+  font-size: 0.78rem;
+  font-variant-numeric: tabular-nums;
+  text-align: end;
+  white-space: nowrap;
+}
+.meter { height: 7px; overflow: hidden; border-radius: 4px; background: #e9dec6 }
+.meter .water { height: 100%; background: #2b7fcf }
+.meter .heat { height: 100%; background: #e5484d }
+
+.ledger { grid-column: 1 / -1 }
+.ledger dl { display: grid; grid-template-columns: repeat(4, 1fr); gap: 0; margin: 0.3rem 0 }
+.ledger dl > div { position: relative; display: flex; flex-direction: column-reverse; text-align: center }
+.ledger dd { font-size: 1.05rem }
+.ledger dt { font-size: 0.75rem }
+.ledger div + div::before { content: "+"; position: absolute; top: 0.15rem; left: -0.35rem }
+.ledger div:nth-child(2)::before { content: "=" }
+
+.controls {
+  display: flex;
+  flex-wrap: wrap;
+  align-items: center;
+  gap: 0.2rem;
+  padding: 0.35rem 0.5rem;
+  border-bottom: 1px solid var(--rule);
+}
+.controls .play { width: 6.2rem }
+.controls input { flex: 1; min-width: 5rem; margin-inline: 0.4rem }
+.clock { width: 3.2rem; font-weight: 700; font-variant-numeric: tabular-nums; text-align: end }

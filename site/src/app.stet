@@ -1,18 +1,22 @@
 // A puzzle in which the player digs channels, so that two geysers erupt in a promised order.
 import widgets/toasts
+import widgets/tooltips
 import ./rules/geyser { Geyser }
+import ./views/controls { Controls }
 import ./views/cutaway { Cutaway }
-import ./views/gauges { GeyserCard }
+import ./views/gauges { GeyserCard, Ledger }
 
 view Page() {
   <div class="page light">
     <header class="masthead"><h1>"Plumbing for Two Geysers"</h1></header>
     <main>
-      <div class="field"><Cutaway/></div>
+      <div class="field"><Cutaway/><Controls/></div>
       <div class="gauges">
         for geyser in Geyser.all { <GeyserCard geyser={geyser}/> }
+        <Ledger/>
       </div>
     </main>
     <toasts.ToastList/>
+    <tooltips.Tooltips/>
   </div>
 }

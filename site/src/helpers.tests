@@ -45,3 +45,7 @@ pub const winning_path = [(7, 6), (5, 6), (5, 3), (3, 3), (3, 0)]
 pub const hasty_path = [(7, 6), (3, 6), (3, 0)]
 
 pub fn pip_figures(tab: BrowserTab) -> List<Text> { tab.texts(css(".geyser.for-small dd")) }
+
+pub fn clock(tab: BrowserTab) -> Text { tab.texts(css(".clock"))[0] }
+
+pub fn go_to_minute(tab: BrowserTab, minute: Int) { tab.type("Time of day", "{minute}") }

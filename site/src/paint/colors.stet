@@ -29,3 +29,5 @@ pub table deep(geyser: Geyser) -> Str {
   :small => "#0b7a6b"
   :big   => "#7040a8"
 }
+
+pub const theft = "#ffc233"

@@ -2,13 +2,14 @@
 import ../rules/ground { Square }
 import ../rules/parks { Park }
 import ../rules/stroke { Stroke }
-import ../rules/trial { Setup }
+import ../rules/trial { Setup, Trial }
 
 var settled = Park.opening_day.fresh_setup()
 pub var digging: Stroke? = none
 
 // What the page shows, which includes the stroke that's under way.
 pub live setup = Setup { ..@settled, plan: @digging?.outcome() else @settled.plan }
+pub live trial = Trial(@setup)
 
 // Returns false if there's nothing to dig from there.
 pub fn begin_stroke(square: Square) -> Bool {

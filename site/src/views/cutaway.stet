@@ -1,12 +1,11 @@
 // The canvas that the player digs in.
 import browser
 import ../paint/brush { Pen }
-import ../paint/earth
 import ../paint/guides
-import ../paint/landscape
 import ../paint/layout
-import ../paint/tunnels
+import ../paint/scene
 import ../state/game
+import ../state/playback
 import ../state/spade
 
 pub view Cutaway() {
@@ -27,20 +26,17 @@ fn animate(canvas: HTMLCanvasElement) {
   pen = canvas.get_context("2d") else return
   loop {
     now = await Window.next_frame()
-    is_still = Window.matches_media("(prefers-reduced-motion: reduce)")
-    paint(pen, if is_still { 0.0 } else { now / 1000.0 })
+    paint(pen, if playback.prefers_stillness() { 0.0 } else { now / 1000.0 })
   }
 }
 
 fn paint(pen: Pen, seconds: F64) {
   plan = game.setup.plan
   brush.fit(pen, layout.width, layout.height)
-  landscape.paint(pen, 0.0, seconds)
-  earth.paint(pen, plan.ground, seconds)
+  scene.paint_backdrop(pen, plan.ground, playback.playhead, seconds)
   if game.digging is some(stroke) { guides.paint_old_course(pen, stroke.tail) }
-  tunnels.paint(pen, plan)
-  earth.paint_embers(pen, plan.ground)
-  tunnels.paint_ends(pen, plan.ground)
+  scene.paint_plumbing(pen, plan, playback.basin, seconds)
+  scene.paint_eruptions(pen, plan.ground, game.trial.day, playback.playhead)
   guides.paint_invitations(pen, plan, seconds)
   if spade.cursor is some(square) { guides.paint_cursor(pen, square) }
 }
