@@ -32,6 +32,7 @@ main { display: grid; grid-template-columns: minmax(0, 1fr) 22rem; gap: 0.75rem 
 }
 
 canvas { display: block; width: 100% }
+#chart { height: 184px }
 #cutaway { aspect-ratio: 900 / 620; cursor: crosshair; touch-action: none; user-select: none }
 
 .for-small { --geyser: #0b7a6b }

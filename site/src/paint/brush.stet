@@ -5,6 +5,8 @@ import ./layout { Point }
 
 pub type Pen = CanvasRenderingContext2D
 
+pub const typeface = "Helvetica, Arial, sans-serif"
+
 // Gives the canvas a pixel for each of the screen's, and scales the pen so that it's `width`
 // across.
 pub fn fit(pen: Pen, width: F64, height: F64) {
@@ -61,7 +63,7 @@ pub fn fraction(number: F64) -> F64 { number - number.floor() }
 
 // A few words in a capsule, centered on a point.
 pub fn tag(pen: Pen, words: Str, at: Point, color: Str, background: Str) {
-  pen.font = "bold 14px system-ui, sans-serif"
+  pen.font = "bold 15px {typeface}"
   pen.text_align = :center
   pen.text_baseline = :middle
   half = pen.measure_text(words).width / 2.0

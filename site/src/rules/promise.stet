@@ -32,12 +32,13 @@ pub fn judge(round: Round, order: [Geyser]) -> Verdict {
   if order.size < rounds_needed * round.size { :too_few } else { :kept }
 }
 
-// What was promised in place of each eruption.
+// What was promised in place of each eruption, and then any more that it takes to be enough.
 pub fn promised(round: Round, order: [Geyser]) -> List<Geyser> {
-  claim result.size == order.size
+  claim result.size == max(order.size, 3 * round.size)
 
   start = best_start(round, order)
-  List.filled_by(order.size, i => round[(start + i) % round.size])
+  count = max(order.size, rounds_needed * round.size)
+  List.filled_by(count, i => round[(start + i) % round.size])
 }
 
 fn best_start(round: Round, order: [Geyser]) -> Size {

@@ -18,7 +18,7 @@ test "one slip at the end of the day breaks the promise" {
 }
 
 test "what was promised is counted from the beat that fits for longest" {
-  expect promised(order_of("ssB"), order_of("sBsB")) == order_of("sBss")
+  expect promised(order_of("ssB"), order_of("sBsB")) == order_of("sBssBssBs")
 }
 
 test "an order keeps a promise just when it's a long enough piece of the repeated round" (
@@ -32,5 +32,5 @@ test "an order keeps a promise just when it's a long enough piece of the repeate
   repeated = round.map(geyser => "{geyser.name},").join("").repeat(31)
   is_piece = repeated.contains(order.map(geyser => "{geyser.name},").join(""))
   expect (judge(round, order) == :kept) == (is_piece and order.size >= 3 * round.size)
-  expect (promised(round, order) == order) == is_piece
+  expect (promised(round, order)[..order.size] == order) == is_piece
 }

@@ -32,6 +32,10 @@ pub fn Trial.new(setup: Setup) -> Trial {
   }
 }
 
+pub fn Trial.seen_by(self, minute: Minute) -> List<Geyser> {
+  @seen.filter(eruption => eruption.minute <= minute).map(eruption => eruption.geyser)
+}
+
 // The position of the eruption that broke the promise, if that has happened by the given time.
 pub fn Trial.slip_by(self, minute: Minute) -> Size? {
   :out_of_turn(position) = @verdict else return none
