@@ -22,9 +22,15 @@ html, body, .page { background: #f1e6cf; color: var(--ink) }
 .masthead { display: flex; align-items: center; gap: 0.25rem }
 .masthead h1 { flex: 1; font-size: clamp(1.05rem, 4.2vw, 1.5rem); font-weight: 700; color: #234a3e }
 
-main { display: grid; grid-template-columns: minmax(0, 1fr) 22rem; gap: 0.75rem 1rem; align-items: start }
+.park {
+  display: grid;
+  grid-template: "field sign" auto "field report" auto "field gauges" 1fr / minmax(0, 1fr) 22rem;
+  gap: 0.75rem 1rem;
+  align-items: start;
+}
 
 .field {
+  grid-area: field;
   overflow: hidden;
   border-radius: 12px;
   background: var(--paper);
@@ -49,7 +55,7 @@ canvas { display: block; width: 100% }
 .panel p, .panel dt { color: var(--faint-ink) }
 .panel dd { margin: 0; font-weight: 600; font-variant-numeric: tabular-nums }
 
-.gauges { display: grid; grid-template-columns: 1fr 1fr; gap: 0.75rem }
+.gauges { grid-area: gauges; display: grid; grid-template-columns: 1fr 1fr; gap: 0.75rem }
 .geyser { border-top: 4px solid var(--geyser) }
 .geyser h2 { color: var(--geyser) }
 .geyser dl { display: grid; grid-template-columns: auto auto; gap: 0.1rem 0; white-space: nowrap }
@@ -88,3 +94,34 @@ canvas { display: block; width: 100% }
 .controls .play { width: 6.2rem }
 .controls input { flex: 1; min-width: 5rem; margin-inline: 0.4rem }
 .clock { width: 3.2rem; font-weight: 700; font-variant-numeric: tabular-nums; text-align: end }
+
+.sign {
+  grid-area: sign;
+  padding: 0.85rem 1.1rem;
+  border-radius: 12px;
+  outline: 1.5px solid #f6e3b466;
+  outline-offset: -6px;
+  background: repeating-linear-gradient(#573823 0 42px, #4a2e1b 42px 44px);
+  box-shadow: 0 3px 8px #4a321433;
+  color: #f1dfb8;
+  font-size: 0.78rem;
+  line-height: 1.35;
+}
+.sign h2 { margin-top: 0.15rem; font: 700 1.15rem / 1.25 var(--font-heading); color: #fff6dc }
+.eyebrow { font-size: 0.68rem; font-weight: 700; letter-spacing: 0.14em; text-transform: uppercase }
+
+.round { display: flex; flex-wrap: wrap; align-items: center; gap: 0.45rem; margin: 0.5rem 0 }
+.bead { display: block; aspect-ratio: 1; border-radius: 50% }
+.bead.for-small { width: 0.95rem; background: #5fd4bd }
+.bead.for-big { width: 1.7rem; background: #c9a2f2 }
+
+/* It has room for its longest words, so that the panels below stay still. */
+.report { grid-area: report; min-height: 6rem; display: flex; align-items: center; gap: 0.75rem }
+.report > div { flex: 1 }
+.report.mood-good { background: #e2f3d3; box-shadow: 0 0 0 2px #5d9443; color: #24511a }
+.report.mood-bad { background: #fde6df; box-shadow: 0 0 0 1px #e0a093; color: #9c2a1e }
+
+@media (width < 58rem) {
+  .page { padding-inline: 0.5rem }
+  .park { grid-template: "sign" "field" "report" "gauges" / minmax(0, 1fr) }
+}

@@ -5,13 +5,16 @@ import ./rules/geyser { Geyser }
 import ./views/controls { Controls }
 import ./views/cutaway { Cutaway }
 import ./views/gauges { GeyserCard, Ledger }
+import ./views/ranger { RangerReport, Sign }
 import ./views/strip_chart { StripChart }
 
 view Page() {
   <div class="page light">
     <header class="masthead"><h1>"Plumbing for Two Geysers"</h1></header>
-    <main>
+    <main class="park">
+      <Sign/>
       <div class="field"><Cutaway/><Controls/><StripChart/></div>
+      <RangerReport/>
       <div class="gauges">
         for geyser in Geyser.all { <GeyserCard geyser={geyser}/> }
         <Ledger/>

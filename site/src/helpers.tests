@@ -49,3 +49,5 @@ pub fn pip_figures(tab: BrowserTab) -> List<Text> { tab.texts(css(".geyser.for-s
 pub fn clock(tab: BrowserTab) -> Text { tab.texts(css(".clock"))[0] }
 
 pub fn go_to_minute(tab: BrowserTab, minute: Int) { tab.type("Time of day", "{minute}") }
+
+pub fn headline(tab: BrowserTab) -> Text { tab.texts(css(".report h2"))[0] }

@@ -1,0 +1,95 @@
+// What the ranger has to say about a day, as far as it has gone.
+import ./day { Minute, clock_time, day_minutes, warm_up_minutes }
+import ./geyser { Geyser }
+import ./promise { Round }
+import ./trial { Trial }
+
+pub type Standing =
+  | unconnected(Geyser)
+  | warming_up
+  | in_order_so_far
+  | slipped(position: Size)
+  | too_few
+  | kept
+
+pub fn standing(trial: Trial, now: Minute) -> Standing {
+  claim (result == :kept) == (now == 720 and trial.verdict == :kept)
+
+  if now == day_minutes and trial.verdict == :kept { return :kept }
+
+  channels = trial.day.basins[0].channels
+  if trial.round.first_where(it => channels.at(it).squares.is_empty()) is some(geyser) {
+    return :unconnected(geyser)
+  }
+
+  if now < warm_up_minutes { return :warming_up }
+  if trial.slip_by(now) is some(position) { return :slipped(position) }
+  if now < day_minutes { :in_order_so_far } else { :too_few }
+}
+
+pub type Mood = waiting | good | bad
+pub data Report { mood: Mood, headline: Text, detail: Text }
+
+pub fn Report.new(trial: Trial, now: Minute) -> Report {
+  (mood, headline, detail) = match standing(trial, now) {
+    :unconnected(geyser) => (Mood.waiting, "Dig a channel", invitation(geyser))
+    :warming_up =>
+      (Mood.waiting, "Warming up", "Nothing counts until {clock_time(warm_up_minutes)}.")
+    :in_order_so_far =>
+      (Mood.waiting, "No slips yet", "It has to last until {clock_time(day_minutes)}.")
+    :slipped(position) => (Mood.bad, "Promise broken", "{blame(trial, position)} {advice(trial)}")
+    :too_few => (Mood.bad, "Too quiet", shortfall(trial))
+    :kept => (Mood.good, "Promise kept!", "All {trial.seen.size} eruptions came in order.")
+  }
+
+  Report { mood, headline, detail }
+}
+
+fn invitation(geyser: Geyser) -> Text {
+  "Drag from the spring to {geyser.title}, past some embers. The more it passes, the sooner it boils."
+}
+
+fn shortfall(trial: Trial) -> Text {
+  seen = trial.seen.size.with_noun("eruption", "eruptions")
+  "The visitors saw {seen}, and it takes {trial.promised.size}. Pass more embers."
+}
+
+fn blame(trial: Trial, position: Size) -> Text {
+  eruption = trial.seen[position]
+  due = trial.promised[position]
+  "At {clock_time(eruption.minute)}, {eruption.geyser.title} took {due.title}’s turn."
+}
+
+fn advice(trial: Trial) -> Text {
+  eager = Geyser.all.first_where(geyser => is_too_frequent(trial, geyser))
+    else return "The numbers are close, so try a small change."
+  "Slow {eager.title} down, or hurry {eager.neighbor().title} up."
+}
+
+// Whether a geyser has at least one whole eruption more than its share of the day's.
+fn is_too_frequent(trial: Trial, geyser: Geyser) -> Bool {
+  seen = trial.seen.count(it => it.geyser == geyser)
+  (seen - 1) * trial.round.size >= trial.round.count(it => it == geyser) * trial.seen.size
+}
+
+// Gives words such as "Pip twice, then Old Thunder".
+pub fn describe(round: Round) -> Text {
+  var runs = List<Text>(), length = 0
+  for i, geyser in round {
+    length += 1
+    if round.get(i + 1) != geyser {
+      runs.push(geyser.title + how_often(length))
+      length = 0
+    }
+  }
+
+  runs.join(", then ")
+}
+
+fn how_often(times: Int) -> Text {
+  match times {
+    1 => ""
+    2 => " twice"
+    else => " {times} times"
+  }
+}

@@ -1,0 +1,38 @@
+import ./geyser { order_of }
+import ./helpers { setup_with }
+
+fn words(pip_route: Str, now: Minute) -> Text {
+  said = Report(Trial(setup_with(:opening_day, [pip_route, "RRURUUUURU"])), now)
+  "{said.headline}: {said.detail}"
+}
+
+test "a good plan isn't called a success before closing time" {
+  expect words("LLUUULLUUU", 179) == "Warming up: Nothing counts until 9:00."
+  expect words("LLUUULLUUU", each(180, 719)) == "No slips yet: It has to last until 18:00."
+  expect words("LLUUULLUUU", 720) == "Promise kept!: All 12 eruptions came in order."
+}
+
+test "a slip names the geyser at fault, and says which way to go" {
+  expect words("LLLLUUUUUU", 366).starts_with("No slips yet")
+  expect words("LLLLUUUUUU", 367)
+    == "Promise broken: At 12:07, Pip took Old Thunder’s turn. Slow Pip down, or hurry Old Thunder up."
+
+  // This channel meets no embers, so Pip never erupts.
+  expect words("UUUUUULLLL", 720)
+    == "Promise broken: At 13:02, Old Thunder took Pip’s turn. Slow Old Thunder down, or hurry Pip up."
+}
+
+test "the right numbers in the wrong order are called close" {
+  var setup = setup_with(:double_act, helpers.solution(:double_act))
+  setup.round = order_of("sB")
+  expect Report(Trial(setup), 720).detail.ends_with("The numbers are close, so try a small change.")
+}
+
+test "a day without eruptions is no success" {
+  said = Report(Trial(setup_with(:opening_day, ["UUUUUULLLL", "RUUUUUURRR"])), 720)
+  expect said.detail == "The visitors saw 0 eruptions, and it takes 9. Pass more embers."
+}
+
+expect words("LL", 720).starts_with("Dig a channel: Drag from the spring to Pip")
+expect describe(order_of("ssB")) == "Pip twice, then Old Thunder"
+expect describe(order_of("sBBBs")) == "Pip, then Old Thunder 3 times, then Pip"

@@ -1,0 +1,28 @@
+import test_tabs { css, wait }
+import ../helpers { dig, go_to_minute, hasty_path, headline, open_game }
+
+with test_tabs
+
+test "the sign states the promise and the warm-up" {
+  tab = open_game()
+  expect tab.texts(css(".sign h2")) == ["Pip twice, then Old Thunder"]
+  expect tab.count(css(".bead.for-small")) == 2 and tab.count(css(".bead.for-big")) == 1
+  expect tab.has_text(css(".sign"), "from 9:00 to 18:00, after a 3-hour warm-up")
+}
+
+test "a player breaks the promise, makes a detour, and then keeps it" {
+  tab = open_game()
+  expect headline(tab) == "Dig a channel"
+  dig(tab, hasty_path)
+  expect headline(tab) == "Warming up"
+  tab.click("Skip to closing time")
+  expect headline(tab) == "Promise broken" and tab.has_text(css(".report"), "At 12:07, Pip took")
+
+  dig(tab, [(5, 6), (5, 3), (3, 3)])
+  expect headline(tab) == "Warming up"
+  go_to_minute(tab, 700)
+  expect headline(tab) == "No slips yet"
+  tab.click("Play")
+  wait(1s)
+  expect headline(tab) == "Promise kept!"
+}
