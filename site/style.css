@@ -22,6 +22,11 @@ html, body, .page { background: #f1e6cf; color: var(--ink) }
 .masthead { display: flex; align-items: center; gap: 0.25rem }
 .masthead h1 { flex: 1; font-size: clamp(1.05rem, 4.2vw, 1.5rem); font-weight: 700; color: #234a3e }
 
+[role=tablist] { margin-bottom: 0.75rem; border-color: var(--rule) }
+[role=tab]:not([aria-selected=true]) { color: var(--faint-ink) }
+.won { display: inline-flex }
+.won svg { color: #a86a00; fill: #ffc233 }
+
 .park {
   display: grid;
   grid-template: "field sign" auto "field report" auto "field gauges" 1fr / minmax(0, 1fr) 22rem;
@@ -116,7 +121,8 @@ canvas { display: block; width: 100% }
 .bead.for-big { width: 1.7rem; background: #c9a2f2 }
 
 /* It has room for its longest words, so that the panels below stay still. */
-.report { grid-area: report; min-height: 6rem; display: flex; align-items: center; gap: 0.75rem }
+.report { grid-area: report; min-height: 9.2rem; display: flex; flex-direction: column; gap: 0.4rem }
+.report .tip { padding-top: 0.4rem; border-top: 1px dashed #0003; font-style: italic }
 .report > div { flex: 1 }
 .report.mood-good { background: #e2f3d3; box-shadow: 0 0 0 2px #5d9443; color: #24511a }
 .report.mood-bad { background: #fde6df; box-shadow: 0 0 0 1px #e0a093; color: #9c2a1e }

@@ -1,7 +1,11 @@
 // A puzzle in which the player digs channels, so that two geysers erupt in a promised order.
+import icons { Icon }
+import widgets/tabs
 import widgets/toasts
 import widgets/tooltips
 import ./rules/geyser { Geyser }
+import ./rules/parks { Park }
+import ./state/game
 import ./views/controls { Controls }
 import ./views/cutaway { Cutaway }
 import ./views/gauges { GeyserCard, Ledger }
@@ -10,17 +14,39 @@ import ./views/strip_chart { StripChart }
 
 view Page() {
   <div class="page light">
-    <header class="masthead"><h1>"Plumbing for Two Geysers"</h1></header>
-    <main class="park">
-      <Sign/>
-      <div class="field"><Cutaway/><Controls/><StripChart/></div>
-      <RangerReport/>
-      <div class="gauges">
-        for geyser in Geyser.all { <GeyserCard geyser={geyser}/> }
-        <Ledger/>
-      </div>
+    <header class="masthead">
+      <h1>"Plumbing for Two Geysers"</h1>
+    </header>
+    <main>
+      <ParkTabs/>
+      <tabs.Panel id="parks" class="park">
+        <Sign/>
+        <div class="field"><Cutaway/><Controls/><StripChart/></div>
+        <RangerReport/>
+        <div class="gauges">
+          for geyser in Geyser.all { <GeyserCard geyser={geyser}/> }
+          <Ledger/>
+        </div>
+      </tabs.Panel>
     </main>
     <toasts.ToastList/>
     <tooltips.Tooltips/>
   </div>
+}
+
+view ParkTabs() {
+  <tabs.Tabs
+    id="parks"
+    aria-label="Parks"
+    items={Park.all}
+    selected={game.park}
+    on.select={game.open(value)}
+  >
+    view label(park) {
+      {park.title}
+      if game.has_won(park) {
+        <span class="won" role="img" aria-label="solved"><Icon name={icons.star}/></span>
+      }
+    }
+  </tabs.Tabs>
 }

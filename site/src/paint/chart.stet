@@ -72,6 +72,8 @@ fn paint_key(pen: Pen) {
 fn paint_lane(pen: Pen, strip: Strip, trial: Trial, geyser: Geyser) {
   floor = baseline(geyser)
   write(pen, geyser.title, Point(margin - 6.0, floor - 18.0), :right, colors.deep(geyser))
+  line(pen, [Point(margin, floor), Point(strip.x(day_minutes), floor)], 1.0, "#b8a683")
+  if trial.day.basins[0].channels.at(geyser).squares.is_empty() { return }
 
   var level: List<Point> = [Point(margin, floor)], heat = List<Point>()
   for minute in 0..=strip.now {
@@ -82,7 +84,6 @@ fn paint_lane(pen: Pen, strip: Strip, trial: Trial, geyser: Geyser) {
 
   shape(pen, level + [Point(strip.x(strip.now), floor)], water_ink)
   paint_thefts(pen, strip, trial, geyser)
-  line(pen, [Point(margin, floor), Point(strip.x(day_minutes), floor)], 1.0, "#b8a683")
   line(pen, heat, 1.5, heat_ink)
   disc(pen, heat[strip.now], 3.0, heat_ink)
 

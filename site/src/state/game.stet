@@ -1,15 +1,46 @@
 // The park that's open, and what has been dug there.
+import storage
+import extra/undo { History }
 import ../rules/ground { Square }
+import ../rules/notebook { Notebook }
 import ../rules/parks { Park }
 import ../rules/stroke { Stroke }
 import ../rules/trial { Setup, Trial }
 
-var settled = Park.opening_day.fresh_setup()
+live saved = storage.slot("notebook", Notebook {}, on.outside_change: forget_edits())
+live last_opened = storage.slot("park", Text(""))
+
+pub var park = Park.from_name(@last_opened.value) else Park.opening_day
+pub var history = History<Setup>.new()
 pub var digging: Stroke? = none
+
+live settled = @saved.value.setup(@park)
 
 // What the page shows, which includes the stroke that's under way.
 pub live setup = Setup { ..@settled, plan: @digging?.outcome() else @settled.plan }
 pub live trial = Trial(@setup)
+pub live is_fresh = @setup == @park.fresh_setup()
+
+pub fn has_won(which: Park) -> Bool { @saved.value.has_won(which) }
+
+pub fn open(chosen: Park) {
+  if chosen == @park { return }
+  forget_edits()
+  @park = chosen
+  @last_opened.set(chosen.name)
+}
+
+fn forget_edits() {
+  cancel_stroke()
+  @history.clear()
+}
+
+// The clock calls this at closing time.
+pub fn close_park() {
+  if @digging is not none or @trial.verdict != :kept { return }
+  here = @park
+  @saved.change(it => it.record_win(here))
+}
 
 // Returns false if there's nothing to dig from there.
 pub fn begin_stroke(square: Square) -> Bool {
@@ -21,9 +52,33 @@ pub fn continue_stroke(square: Square) {
   if edit @digging is some(digging) { digging.drag_to(square) }
 }
 
-pub fn finish_stroke() {
-  @settled = @setup
-  @digging = none
-}
+pub fn finish_stroke() { change_to(@setup) }
 
 pub fn cancel_stroke() { @digging = none }
+
+pub fn start_over() { change_to(@park.fresh_setup()) }
+
+// Makes a change that Undo can take back.
+fn change_to(take changed: Setup) {
+  cancel_stroke()
+  if changed == @settled { return }
+  @history.record(@settled)
+  save(changed)
+}
+
+// In the middle of a stroke, it's the stroke that is taken back.
+pub fn step_back() {
+  var earlier = copy @settled
+  if @digging is none and @history.undo(edit earlier) { save(earlier) }
+  cancel_stroke()
+}
+
+pub fn step_forward() {
+  var later = copy @settled
+  if @digging is none and @history.redo(edit later) { save(later) }
+}
+
+fn save(changed: Setup) {
+  here = @park
+  @saved.change(it => it.record(here, changed))
+}

@@ -42,7 +42,10 @@ pub fn prefers_stillness() -> Bool { Window.matches_media("(prefers-reduced-moti
 
 fn move_to(time: F64) {
   @playhead = time.clamp(0.0, F64(day_minutes))
-  if @is_over { @is_playing = false }
+  if @is_over {
+    @is_playing = false
+    game.close_park()
+  }
 }
 
 pub fn play_or_pause() {

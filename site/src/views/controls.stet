@@ -1,6 +1,7 @@
 // The bar between the cutaway and the chart.
 import icons { Icon }
 import ../rules/day { clock_time, day_minutes }
+import ../state/game
 import ../state/playback
 
 pub view Controls() {
@@ -43,9 +44,22 @@ pub view Controls() {
       value={Int(playback.minute)}
       on.input={playback.seek(value)}
     />
+    <EditButtons/>
   </div>
 }
 
 pub view IconButton(label: Str, children: view(), ...button) {
   <button class="ghost icon" aria-label={label} data-tip={label} ...>children()</button>
+}
+
+view EditButtons() {
+  <IconButton label="Undo" disabled={not game.history.can_undo()} on.click={game.step_back()}>
+    <Icon name={icons.undo_2}/>
+  </IconButton>
+  <IconButton label="Redo" disabled={not game.history.can_redo()} on.click={game.step_forward()}>
+    <Icon name={icons.redo_2}/>
+  </IconButton>
+  <IconButton label="Start over" disabled={game.is_fresh} on.click={game.start_over()}>
+    <Icon name={icons.eraser}/>
+  </IconButton>
 }

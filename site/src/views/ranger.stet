@@ -1,5 +1,6 @@
 // The ranger's promise, and how it's going.
 import ../rules/day { clock_time, day_minutes, warm_up_minutes }
+import ../rules/parks
 import ../rules/promise { rounds_needed }
 import ../rules/report { Report }
 import ../state/game
@@ -28,5 +29,10 @@ pub view RangerReport() {
       <h2>{@said.headline}</h2>
       <p>{@said.detail}</p>
     </div>
+    if @said.mood == :good and game.park.next() is some(next) {
+      <button class="primary" on.click={game.open(next)}>"Next park"</button>
+    } else {
+      <p class="tip">{parks.ranger_tip(game.park)}</p>
+    }
   </section>
 }

@@ -1,0 +1,81 @@
+import test_tabs { BrowserTab, css, role }
+import ../helpers {
+  clock, dig, go_to_minute, hasty_path, headline, hold, open_game, pip_figures, winning_path,
+}
+
+with test_tabs
+
+fn pace(tab: BrowserTab) -> Text { pip_figures(tab).last() else "no channel" }
+
+fn stars(tab: BrowserTab) -> List<Text> { tab.texts(css("[role=tab]:has(.won)")) }
+
+test "a park gets its star only when a kept promise reaches closing time" {
+  tab = open_game()
+  dig(tab, hasty_path)
+  tab.click("Skip to closing time")
+  expect not tab.is_visible("Next park")
+  dig(tab, [(5, 6), (5, 3), (3, 3)])
+  go_to_minute(tab, 719)
+  expect stars(tab).is_empty()
+  go_to_minute(tab, 720)
+  expect stars(tab) == ["Opening Day"]
+
+  tab.click("Next park")
+  expect tab.texts(css(".sign h2")) == ["Pip, then Old Thunder"]
+  expect clock(tab) == "6:00" and tab.is_disabled("Play") and tab.is_disabled("Undo")
+  expect stars(tab) == ["Opening Day"]
+}
+
+test "channels, stars and the open park outlast a reload" {
+  tab = open_game()
+  dig(tab, winning_path)
+  tab.click(role(:tab, "Three Cheers"))
+  dig(tab, [(6, 6), (5, 6), (5, 0)])
+  dig(tab, [(6, 6), (6, 5), (8, 5), (8, 4), (12, 4), (12, 0)])
+  tab.click("Skip to closing time")
+  tab.reload()
+  expect pace(tab) == "31 min" and stars(tab) == ["Three Cheers"]
+  tab.click(role(:tab, "Opening Day"))
+  expect pace(tab) == "65 min"
+}
+
+test "each stroke that changed something can be undone, and so can starting over" {
+  tab = open_game()
+  dig(tab, [(10, 3)])
+  expect tab.is_disabled("Undo") and tab.is_disabled("Start over")
+  dig(tab, hasty_path)
+  dig(tab, [(5, 6), (5, 3), (3, 3)])
+  tab.click("Start over")
+  expect pace(tab) == "no channel"
+  tab.click("Undo")
+  expect pace(tab) == "65 min"
+  tab.click("Undo")
+  expect pace(tab) == "40 min"
+  tab.click("Redo")
+  expect pace(tab) == "65 min"
+}
+
+test "digging in another tab ends a stroke here, so that it can't erase that work" {
+  (first, second) = (open_game(), open_game())
+  dig(first, [(7, 6), (6, 6)])
+  hold(first, hasty_path)
+  dig(second, winning_path)
+  first.pointer_up()
+  expect pace(first) == "65 min" and pace(second) == "65 min" and first.is_disabled("Undo")
+}
+
+test "a saved route that runs through magma is cut short" {
+  tab = open_game()
+  tab.store(:local, "notebook", `{"routes": {"opening_day": ["LLLLUUUUUU"]}}`)
+  expect pace(tab) == "40 min"
+  tab.store(:local, "notebook", `{"routes": {"opening_day": ["LLLLLUUUUUUR"]}}`)
+  expect pace(tab) == "no channel"
+}
+
+test "the game can be played when nothing can be saved" {
+  tab = open_game()
+  tab.set_storage_full(true)
+  dig(tab, winning_path)
+  tab.click("Skip to closing time")
+  expect headline(tab) == "Promise kept!"
+}
