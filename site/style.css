@@ -45,6 +45,7 @@ html, body, .page { background: #f1e6cf; color: var(--ink) }
 canvas { display: block; width: 100% }
 #chart { height: 184px }
 #cutaway { aspect-ratio: 900 / 620; cursor: crosshair; touch-action: none; user-select: none }
+#cutaway:focus-visible { outline: 3px solid #ffc233; outline-offset: -3px }
 
 .for-small { --geyser: #0b7a6b }
 .for-big { --geyser: #7040a8 }
@@ -131,3 +132,7 @@ canvas { display: block; width: 100% }
   .page { padding-inline: 0.5rem }
   .park { grid-template: "sign" "field" "report" "gauges" / minmax(0, 1fr) }
 }
+
+dialog.help { width: min(50rem, 100vw - 1.5rem); max-width: none; background: var(--paper) }
+.help h2 { font: 700 1.4rem var(--font-heading); outline: none }
+.help p { margin-bottom: 0.7rem }

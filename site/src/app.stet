@@ -5,17 +5,22 @@ import widgets/toasts
 import widgets/tooltips
 import ./rules/geyser { Geyser }
 import ./rules/parks { Park }
+import ./state/commands
 import ./state/game
 import ./views/controls { Controls }
 import ./views/cutaway { Cutaway }
 import ./views/gauges { GeyserCard, Ledger }
+import ./views/help { Help }
 import ./views/ranger { RangerReport, Sign }
 import ./views/strip_chart { StripChart }
 
 view Page() {
-  <div class="page light">
+  <div class="page light" on.keydown={commands.press(event)}>
     <header class="masthead">
       <h1>"Plumbing for Two Geysers"</h1>
+      <button class="ghost" aria-label="How to play" on.click={commands.show_help(true)}>
+        <Icon name={icons.book_open}/><span class="wide-only">"How to play"</span>
+      </button>
     </header>
     <main>
       <ParkTabs/>
@@ -29,6 +34,7 @@ view Page() {
         </div>
       </tabs.Panel>
     </main>
+    if commands.shows_help { <Help on.close={commands.show_help(false)}/> }
     <toasts.ToastList/>
     <tooltips.Tooltips/>
   </div>

@@ -34,7 +34,7 @@ fn Stroke.pick_up(edit self, slot: Slot, square: Square) {
   @dug.cut_back(slot, position + 1)
 }
 
-fn Stroke.spade(self) -> Square {
+pub fn Stroke.spade(self) -> Square {
   if @held is some(slot) { @dug.tip(slot) } else { @dug.ground.spring }
 }
 

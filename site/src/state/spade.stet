@@ -12,6 +12,7 @@ var owner: Int? = none
 
 pub fn press(event: PointerEvent) {
   if event.button != 0 or (@owner is not none and @owner != event.id) { return }
+  game.finish_stroke()
   @owner = event.id
   lower(square_under(event))
 }
@@ -34,6 +35,38 @@ pub fn interrupt(event: PointerEvent) {
 }
 
 pub fn hide_cursor() { @cursor = none }
+
+pub fn press_key(event: KeyEvent) {
+  if event.ctrl or event.meta or event.alt { return }
+  here = game.digging?.spade() else @cursor else game.setup.plan.ground.spring
+  match event.key {
+    "ArrowLeft" => walk_to(here.moved(-1, 0) else here)
+    "ArrowRight" => walk_to(here.moved(1, 0) else here)
+    "ArrowUp" => walk_to(here.moved(0, -1) else here)
+    "ArrowDown" => walk_to(here.moved(0, 1) else here)
+    " " | "Enter" => if not event.repeat { lower_or_lift(here) }
+    else => return
+  }
+
+  event.prevent_default()
+}
+
+fn walk_to(square: Square) {
+  game.continue_stroke(square)
+  @cursor = game.digging?.spade() else square
+}
+
+fn lower_or_lift(square: Square) {
+  @cursor = square
+  if game.digging is none { lower(square) } else { lift() }
+}
+
+// Losing the focus ends a stroke, since the key or button that would end it may never be heard.
+pub fn put_away() {
+  @owner = none
+  hide_cursor()
+  game.finish_stroke()
+}
 
 fn square_under(event: PointerEvent) -> Square {
   scale = layout.width / event.width

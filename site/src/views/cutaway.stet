@@ -4,6 +4,8 @@ import ../paint/brush { Pen }
 import ../paint/guides
 import ../paint/layout
 import ../paint/scene
+import ../rules/ground { Square }
+import ../rules/plan { Plan }
 import ../state/game
 import ../state/playback
 import ../state/spade
@@ -11,15 +13,33 @@ import ../state/spade
 pub view Cutaway() {
   <canvas
     id="cutaway"
-    role="img"
-    aria-label="The ground"
+    role="application"
+    tabindex="0"
+    aria-label="The ground. Move with the arrow keys, and press Space to start or stop digging."
     on.mount={await animate(element)}
     on.pointerdown={spade.press(event)}
     on.pointermove={spade.move(event)}
     on.pointerup={spade.release(event)}
     on.pointercancel={spade.interrupt(event)}
     on.pointerleave={spade.hide_cursor()}
+    on.keydown={spade.press_key(event)}
+    on.blur={spade.put_away()}
   ></canvas>
+  <p id="whereabouts" class="sr-only" role="status">
+    if spade.cursor is some(square) {
+      doing = if game.digging is none { "Standing" } else { "Digging" }
+      "{doing} at column {square.column + 1}, depth {square.row + 1}: {contents(game.setup.plan, square)}"
+    }
+  </p>
+}
+
+fn contents(plan: Plan, square: Square) -> Text {
+  if square == plan.ground.spring { return "the spring" }
+  if plan.ground.magma.has(square) { return "magma" }
+  if plan.ground.granite.has(square) { return "granite" }
+  if plan.ground.vent_at(square) is some(geyser) { return "{geyser.title}’s vent" }
+  kind = if plan.slot_at(square) is none { "earth" } else { "channel" }
+  "{kind}, {plan.ground.embers(square).with_noun("ember", "embers")}"
 }
 
 fn animate(canvas: HTMLCanvasElement) {
