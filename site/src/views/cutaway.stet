@@ -1,11 +1,13 @@
 // The canvas that the player digs in.
 import browser
 import ../paint/brush { Pen }
+import ../paint/crowd
 import ../paint/guides
 import ../paint/layout
 import ../paint/scene
 import ../rules/ground { Square }
 import ../rules/plan { Plan }
+import ../rules/report
 import ../state/game
 import ../state/playback
 import ../state/spade
@@ -52,11 +54,14 @@ fn animate(canvas: HTMLCanvasElement) {
 
 fn paint(pen: Pen, seconds: F64) {
   plan = game.setup.plan
+  standing = report.standing(game.trial, playback.minute)
   brush.fit(pen, layout.width, layout.height)
   scene.paint_backdrop(pen, plan.ground, playback.playhead, seconds)
+  if standing == :kept { crowd.paint_rainbow(pen, plan.ground) }
   if game.digging is some(stroke) { guides.paint_old_course(pen, stroke.tail) }
   scene.paint_plumbing(pen, plan, playback.basin, seconds)
   scene.paint_eruptions(pen, plan.ground, game.trial.day, playback.playhead)
+  crowd.paint(pen, plan.ground, standing, playback.playhead, seconds)
   guides.paint_invitations(pen, plan, seconds)
   if spade.cursor is some(square) { guides.paint_cursor(pen, square) }
 }

@@ -1,5 +1,5 @@
 import test_tabs { css, wait }
-import ../helpers { dig, go_to_minute, hasty_path, headline, open_game }
+import ../helpers { color_of, dig, go_to_minute, hasty_path, headline, open_game, winning_path }
 
 with test_tabs
 
@@ -25,4 +25,14 @@ test "a player breaks the promise, makes a detour, and then keeps it" {
   tab.click("Play")
   wait(1s)
   expect headline(tab) == "Promise kept!"
+}
+
+test "a rainbow appears once the promise is kept" {
+  tab = open_game()
+  tab.set_reduced_motion(true)
+  dig(tab, winning_path)
+  go_to_minute(tab, 719)
+  sky = color_of(tab, 9, -2)
+  go_to_minute(tab, 720)
+  expect color_of(tab, 9, -2).g > sky.g + 30
 }
