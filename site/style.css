@@ -20,7 +20,7 @@ html, body, .page { background: #f1e6cf; color: var(--ink) }
 }
 
 .masthead { display: flex; align-items: center; gap: 0.25rem }
-.masthead h1 { flex: 1; font-size: clamp(1.05rem, 4.2vw, 1.5rem); font-weight: 700; color: #234a3e }
+.masthead h1 { flex: 1; margin: 0; font-size: clamp(1.05rem, 4.2vw, 1.5rem); font-weight: 700; color: #234a3e }
 
 [role=tablist] { margin-bottom: 0.75rem; border-color: var(--rule) }
 [role=tab]:not([aria-selected=true]) { color: var(--faint-ink) }
@@ -61,7 +61,12 @@ canvas { display: block; width: 100% }
 .panel p, .panel dt { color: var(--faint-ink) }
 .panel dd { margin: 0; font-weight: 600; font-variant-numeric: tabular-nums }
 
-.gauges { grid-area: gauges; display: grid; grid-template-columns: 1fr 1fr; gap: 0.75rem }
+.gauges {
+  grid-area: gauges;
+  display: grid;
+  grid-template-columns: repeat(2, minmax(0, 1fr));
+  gap: 0.75rem;
+}
 .geyser { border-top: 4px solid var(--geyser) }
 .geyser h2 { color: var(--geyser) }
 .geyser dl { display: grid; grid-template-columns: auto auto; gap: 0.1rem 0; white-space: nowrap }
@@ -131,6 +136,14 @@ canvas { display: block; width: 100% }
 @media (width < 58rem) {
   .page { padding-inline: 0.5rem }
   .park { grid-template: "sign" "field" "report" "gauges" / minmax(0, 1fr) }
+}
+
+/* On a phone, the clock and its slider get a row of their own. */
+@media (width < 34rem) {
+  .controls .play { flex: 1 0 calc(100% - 15rem) }
+  .controls .clock { order: 1 }
+  .controls input { order: 1; flex-basis: 70% }
+  .geyser { padding-inline: 0.55rem; font-size: 0.8rem }
 }
 
 dialog.help { width: min(50rem, 100vw - 1.5rem); max-width: none; background: var(--paper) }

@@ -1,5 +1,5 @@
-import test_tabs
-import ./helpers { color_of, open_game }
+import test_tabs { css }
+import ./helpers { color_of, dig, headline, open_game, winning_path }
 
 with test_tabs
 
@@ -7,4 +7,13 @@ test "the magma and its embers are painted where the map has them" {
   tab = open_game()
   expect color_of(tab, 2, 3).r > 240 and color_of(tab, 4, 3).r > 220
   expect color_of(tab, 5, 3).r < 160
+}
+
+test "the page fits a phone, and can be won there" {
+  tab = open_game()
+  tab.resize(340, 700, pixel_ratio: 2.0)
+  dig(tab, winning_path)
+  tab.click("Skip to closing time")
+  expect headline(tab) == "Promise kept!" and color_of(tab, 2, 3).r > 240
+  expect not tab.overflows_horizontally(css("html"))
 }

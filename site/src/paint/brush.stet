@@ -5,8 +5,6 @@ import ./layout { Point }
 
 pub type Pen = CanvasRenderingContext2D
 
-pub const typeface = "Helvetica, Arial, sans-serif"
-
 // Gives the canvas a pixel for each of the screen's, and scales the pen so that it's `width`
 // across.
 pub fn fit(pen: Pen, width: F64, height: F64) {
@@ -61,13 +59,29 @@ pub fn scatter(item: Int, quality: Int) -> F64 {
 
 pub fn fraction(number: F64) -> F64 { number - number.floor() }
 
-// A few words in a capsule, centered on a point.
+// A few words in a capsule, centered on a point. They're larger where the picture is scaled far
+// down.
 pub fn tag(pen: Pen, words: Str, at: Point, color: Str, background: Str) {
-  pen.font = "bold 15px {typeface}"
-  pen.text_align = :center
-  pen.text_baseline = :middle
+  size = if pen.canvas.client_width < 500 { 23.0 } else { 15.0 }
+  pen.font = font(size)
   half = pen.measure_text(words).width / 2.0
-  line(pen, [at.plus(-half, 0.0), at.plus(half, 0.0)], 22.0, background)
-  pen.fill_style = color
-  pen.fill_text(words, at.x, at.y + 1.0)
+  line(pen, [at.plus(-half, 0.0), at.plus(half, 0.0)], size + 7.0, background)
+  lettering(pen, words, at.plus(0.0, 1.0), size, color)
 }
+
+pub fn lettering(
+  pen: Pen,
+  words: Str,
+  at: Point,
+  size: F64,
+  color: Str,
+  align: CanvasTextAlign = :center,
+) {
+  pen.font = font(size)
+  pen.text_align = align
+  pen.text_baseline = :middle
+  pen.fill_style = color
+  pen.fill_text(words, at.x, at.y)
+}
+
+fn font(size: F64) -> Text { "bold {size}px Helvetica, Arial, sans-serif" }

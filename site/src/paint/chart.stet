@@ -136,9 +136,5 @@ table bead_size(geyser: Geyser) -> F64 {
 }
 
 fn write(pen: Pen, words: Str, at: Point, align: CanvasTextAlign, color: Str) {
-  pen.font = "bold 11px {brush.typeface}"
-  pen.text_align = align
-  pen.text_baseline = :middle
-  pen.fill_style = color
-  pen.fill_text(words, at.x, at.y)
+  brush.lettering(pen, words, at, 11.0, color, align: align)
 }

@@ -24,8 +24,8 @@ pub fn paint_invitations(pen: Pen, plan: Plan, seconds: F64) {
   if loose.is_empty() and waiting.first() is some(geyser) {
     spring = center(plan.ground.spring)
     pulse(pen, spring, 32.0, seconds)
-    below = Point(max(spring.x, 140.0), spring.y + 40.0)
-    tag(pen, "Drag from here to {geyser.title}", below, "#33262a", chalk)
+    below = Point(max(spring.x, 230.0), spring.y + 38.0)
+    tag(pen, "Drag from the spring to {geyser.title}", below, "#33262a", chalk)
   }
 }
 

@@ -3,7 +3,7 @@ import browser
 import ../rules/geyser { Geyser }
 import ../rules/ground { Ground }
 import ../rules/plan { Plan, Slot, slots }
-import ./brush { Pen, disc, line, shape, tag }
+import ./brush { Pen, disc, lettering, line, shape, tag }
 import ./colors
 import ./layout { Point, center, surface }
 
@@ -48,9 +48,9 @@ pub fn mouth(ground: Ground, geyser: Geyser) -> Point {
 // The spring and the cones cover the ends of the channels, so they're painted after the water.
 pub fn paint_ends(pen: Pen, ground: Ground) {
   spring = center(ground.spring)
-  disc(pen, spring, 31.0, "#d8eef5")
-  disc(pen, spring, 27.0, "#1f6fc0")
-  tag(pen, "Spring", spring, "#ffffff", "transparent")
+  disc(pen, spring, 32.0, "#d8eef5")
+  disc(pen, spring, 29.0, "#1f6fc0")
+  lettering(pen, "Spring", spring, 15.0, "#ffffff")
   for geyser in Geyser.all { paint_cone(pen, mouth(ground, geyser), geyser) }
 }
 

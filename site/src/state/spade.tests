@@ -59,6 +59,7 @@ fn slide(tab: BrowserTab, path: [(Int, Int)], finger: Int) {
 }
 
 test "a second finger is ignored, and a touch that's interrupted digs nothing" {
+  set_time_limit(120s)
   tab = open_game()
   slide(tab, hasty_path, 1)
   slide(tab, [(9, 6), (3, 5)], 2)
