@@ -106,6 +106,11 @@ canvas { display: block; width: 100% }
 .controls input { flex: 1; min-width: 5rem; margin-inline: 0.4rem }
 .clock { width: 3.2rem; font-weight: 700; font-variant-numeric: tabular-nums; text-align: end }
 
+.tools { display: flex; flex-wrap: wrap; gap: 0.35rem 1.5rem; margin-top: 0.5rem }
+.tools .segmented { background: #e9dec6 }
+.tools label { flex: 1 1 14rem; display: flex; align-items: center; gap: 0.6rem; color: inherit }
+.tools input { flex: 1; min-width: 0; --primary: #7cc4f2; --primary-text: #7cc4f2 }
+
 .sign {
   grid-area: sign;
   padding: 0.85rem 1.1rem;
@@ -122,6 +127,8 @@ canvas { display: block; width: 100% }
 .eyebrow { font-size: 0.68rem; font-weight: 700; letter-spacing: 0.14em; text-transform: uppercase }
 
 .round { display: flex; flex-wrap: wrap; align-items: center; gap: 0.45rem; margin: 0.5rem 0 }
+.round:has(button) { gap: 0.2rem }
+.round button { padding: 0; background: #0003; color: #fff6dc }
 .bead { display: block; aspect-ratio: 1; border-radius: 50% }
 .bead.for-small { width: 0.95rem; background: #5fd4bd }
 .bead.for-big { width: 1.7rem; background: #c9a2f2 }

@@ -2,8 +2,10 @@
 import ./channel { Channel, Embers }
 import ./geyser { Geyser, Pair }
 
+pub const strongest_flow = 20
+
 // The barrels that a spring gives each minute.
-pub type Flow = Int where 1 <= it <= 20
+pub type Flow = Int where 1 <= it <= strongest_flow
 
 pub type Basin {
   pub readonly flow: Flow,

@@ -1,9 +1,12 @@
 // The two geysers, and a pair of values with one for each of them.
+import json { Json }
 
 pub table Geyser | title: Str {
   small          | "Pip"
   big            | "Old Thunder"
 }
+
+pub Geyser is Json
 
 pub fn Geyser.neighbor(self) -> Geyser {
   match self {

@@ -1,4 +1,5 @@
 // The cutaway of the ground: a grid with a spring, two vents, magma and granite.
+import json { Json }
 import ./channel { Embers }
 import ./geyser { Geyser, Pair }
 
@@ -10,6 +11,7 @@ pub type Row = Int where 0 <= it < rows
 
 // Row 0 is just under the surface.
 pub data Square { column: Column, row: Row }
+pub Square is Json
 
 pub const all_squares: List<Square> =
   List.filled_by(columns * rows, i => Square { column: i % columns, row: i / columns })

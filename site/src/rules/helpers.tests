@@ -25,6 +25,7 @@ pub fn solution(park: Park) -> List<Text> {
     :drought => ["LLUUUULUU", "UURRRUUUU"]
     :long_way => ["UUURRUUURRRRR", "RUURRRRRRRRRRUURUU"]
     :double_act => ["LUUUUUULL", "RUUURRUUU"]
+    :your_own => ["UULLLULUUUR", "RRRUUUUUU"]
   }
 }
 

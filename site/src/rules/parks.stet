@@ -13,6 +13,7 @@ pub table Park | title: Str       | flow: Flow | round: Str {
   drought      | "The Drought"    | 3          | "ssB"
   long_way     | "Long Way Round" | 10         | "ssBsB"
   double_act   | "Double Act"     | 6          | "ssBB"
+  your_own     | "Your Park"      | 10         | "ssB"
 }
 
 // The park as the player first finds it. The first one has a channel to learn from.
@@ -35,6 +36,7 @@ pub table ranger_tip(park: Park) -> Str {
   :drought      => "The spring is down to a trickle, and every stolen refill costs a long wait."
   :long_way     => "That's three for Pip to every two for Old Thunder. Leave room for both to pass."
   :double_act   => "No two steady clocks can do this. Let each geyser trip the other up."
+  :your_own     => "Press a bead to change the promise. Pick a rock, and press a square to add or remove it."
 }
 
 fn map_of(park: Park) -> Str {
@@ -100,6 +102,15 @@ fn map_of(park: Park) -> Str {
       ..*....*....*..
       ...............
       ...#*.....*#...
+      .......O.......
+      """
+    :your_own => """
+      ....s.....B....
+      ...............
+      ...............
+      ..*.........*..
+      ...............
+      ...............
       .......O.......
       """
   }

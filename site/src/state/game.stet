@@ -1,9 +1,12 @@
 // The park that's open, and what has been dug there.
 import storage
 import extra/undo { History }
+import ../rules/basin { Flow }
 import ../rules/ground { Square }
+import ../rules/landscaping { Rock }
 import ../rules/notebook { Notebook }
 import ../rules/parks { Park }
+import ../rules/promise { Round }
 import ../rules/stroke { Stroke }
 import ../rules/trial { Setup, Trial }
 
@@ -57,6 +60,14 @@ pub fn finish_stroke() { change_to(@setup) }
 pub fn cancel_stroke() { @digging = none }
 
 pub fn start_over() { change_to(@park.fresh_setup()) }
+
+pub fn toggle_rock(rock: Rock, square: Square) {
+  change_to(Setup { ..@settled, plan: landscaping.toggle_rock(@settled.plan, rock, square) })
+}
+
+pub fn set_round(round: Round) { change_to(Setup { ..@settled, round }) }
+
+pub fn set_flow(flow: Flow) { change_to(Setup { ..@settled, flow }) }
 
 // Makes a change that Undo can take back.
 fn change_to(take changed: Setup) {

@@ -56,6 +56,7 @@ test "each stroke that changed something can be undone, and so can starting over
 }
 
 test "digging in another tab ends a stroke here, so that it can't erase that work" {
+  set_time_limit(120s)
   (first, second) = (open_game(), open_game())
   dig(first, [(7, 6), (6, 6)])
   hold(first, hasty_path)

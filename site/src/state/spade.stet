@@ -3,12 +3,18 @@ import widgets/toasts
 import ../paint/layout { Point }
 import ../rules/geyser { Geyser }
 import ../rules/ground { Square }
+import ../rules/landscaping { Rock }
 import ./game
 
 pub var cursor: Square? = none
 
 // The pointer that began the stroke. A second finger mustn't move or end it.
 var owner: Int? = none
+
+var chosen_rock: Rock? = none
+pub live rock_in_hand = if game.park == :your_own { @chosen_rock } else { none }
+
+pub fn choose(rock: Rock?) { @chosen_rock = rock }
 
 pub fn press(event: PointerEvent) {
   if event.button != 0 or (@owner is not none and @owner != event.id) { return }
@@ -74,7 +80,11 @@ fn square_under(event: PointerEvent) -> Square {
 }
 
 fn lower(square: Square) {
-  if not game.begin_stroke(square) { advise() }
+  if @rock_in_hand is some(rock) {
+    game.toggle_rock(rock, square)
+  } else if not game.begin_stroke(square) {
+    advise()
+  }
 }
 
 fn lift() {

@@ -5,19 +5,25 @@ import ../rules/promise { rounds_needed }
 import ../rules/report { Report }
 import ../state/game
 import ../state/playback
+import ./workshop { RoundEditor, Tools }
 
 pub view Sign() {
   <section class="sign">
     <p class="eyebrow">"The ranger’s promise"</p>
     <h2>{report.describe(game.setup.round)}</h2>
     <div class="round">
-      for i, geyser in game.setup.round key i { <span class="bead for-{geyser.name}"></span> }
-      <span>"and repeat"</span>
+      if game.park == :your_own {
+        <RoundEditor/>
+      } else {
+        for i, geyser in game.setup.round key i { <span class="bead for-{geyser.name}"></span> }
+        <span>"and repeat"</span>
+      }
     </div>
     <p>
       "Judged on order alone, from {clock_time(warm_up_minutes)} to {clock_time(day_minutes)}, "
       "after a {warm_up_minutes / 60}-hour warm-up. It takes at least {rounds_needed} rounds."
     </p>
+    if game.park == :your_own { <Tools/> }
   </section>
 }
 

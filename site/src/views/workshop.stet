@@ -1,0 +1,59 @@
+// The controls that only the player's own park has.
+import icons { Icon }
+import ../rules/basin { Flow, strongest_flow }
+import ../rules/landscaping { Rock }
+import ../rules/promise { longest_round }
+import ../state/game
+import ../state/spade
+import ./controls { IconButton }
+
+pub view RoundEditor() {
+  for beat, geyser in game.setup.round key beat {
+    <IconButton
+      label="Give turn {beat + 1} to {geyser.neighbor().title}"
+      on.click={game.set_round(landscaping.swap_beat(game.setup.round, beat))}
+    >
+      <span class="bead for-{geyser.name}"></span>
+    </IconButton>
+  }
+  <IconButton
+    label="Remove a turn"
+    disabled={game.setup.round.size == 1}
+    on.click={game.set_round(landscaping.shorten(game.setup.round))}
+  >
+    <Icon name={icons.minus}/>
+  </IconButton>
+  <IconButton
+    label="Add a turn"
+    disabled={game.setup.round.size == longest_round}
+    on.click={game.set_round(landscaping.lengthen(game.setup.round))}
+  >
+    <Icon name={icons.plus}/>
+  </IconButton>
+}
+
+pub view Tools() {
+  <div class="tools">
+    <div class="segmented" role="group" aria-label="Tool">
+      <Tool rock={none}><Icon name={icons.shovel}/>"Spade"</Tool>
+      <Tool rock={Rock.magma}><Icon name={icons.flame}/>"Magma"</Tool>
+      <Tool rock={Rock.granite}><Icon name={icons.mountain}/>"Granite"</Tool>
+    </div>
+    <label>
+      "Spring’s flow"
+      <input
+        type="range"
+        min="1"
+        max={strongest_flow}
+        value={Int(game.setup.flow)}
+        on.change={if Flow.of(value) is some(flow) { game.set_flow(flow) }}
+      />
+    </label>
+  </div>
+}
+
+view Tool(rock: Rock?, children: view()) {
+  <button aria-pressed={spade.rock_in_hand == rock} on.click={spade.choose(rock)}>
+    children()
+  </button>
+}

@@ -1,0 +1,47 @@
+import test_tabs { BrowserTab, css, role }
+import ../helpers { dig, headline, open_game, pip_figures, winning_path }
+
+with test_tabs
+
+fn open_own_park() -> BrowserTab {
+  tab = open_game()
+  tab.click(role(:tab, "Your Park"))
+  tab
+}
+
+test "a player builds a park with a promise of their own, which outlasts a reload" {
+  set_time_limit(120s)
+  tab = open_own_park()
+  dig(tab, [(7, 6), (4, 6), (4, 0)])
+  expect pip_figures(tab) == ["90 barrels", "3 embers", "126 min"]
+  tab.click("Magma")
+  dig(tab, [(5, 3)])
+  tab.type("Spring’s flow", "5")
+  tab.click("Remove a turn")
+  tab.reload()
+
+  expect pip_figures(tab) == ["90 barrels", "9 embers", "52 min"]
+  expect tab.is_visible("The spring gives 5 barrels a minute.") and tab.is_visible("Pip twice")
+  tab.click("Skip to closing time")
+  expect headline(tab) == "Promise kept!"
+}
+
+test "a round has one to six turns, and its changes can be undone" {
+  tab = open_own_park()
+  tab.click("Give turn 1 to Old Thunder")
+  for _ in 0..3 { tab.click("Add a turn") }
+  expect tab.is_disabled("Add a turn")
+  expect tab.texts(css(".sign h2")) == ["Old Thunder, then Pip, then Old Thunder, then Pip 3 times"]
+  for _ in 0..5 { tab.click("Remove a turn") }
+  expect tab.is_disabled("Remove a turn")
+  tab.click("Undo")
+  expect tab.texts(css(".sign h2")) == ["Old Thunder, then Pip"]
+}
+
+test "magma can't be carried into the ranger's parks" {
+  tab = open_own_park()
+  tab.click("Magma")
+  tab.click(role(:tab, "Opening Day"))
+  dig(tab, winning_path)
+  expect pip_figures(tab) == ["100 barrels", "7 embers", "65 min"] and not tab.is_visible("Magma")
+}
