@@ -7,7 +7,8 @@ import ./rules/geyser { Geyser }
 import ./rules/parks { Park }
 import ./state/commands
 import ./state/game
-import ./views/controls { Controls }
+import ./state/sound
+import ./views/controls { Controls, IconButton }
 import ./views/cutaway { Cutaway }
 import ./views/gauges { GeyserCard, Ledger }
 import ./views/help { Help }
@@ -18,6 +19,9 @@ view Page() {
   <div class="page light" on.keydown={commands.press(event)}>
     <header class="masthead">
       <h1>"Plumbing for Two Geysers"</h1>
+      <IconButton label="Sound" aria-pressed={sound.is_on} on.click={sound.toggle()}>
+        <Icon name={if sound.is_on { icons.volume_2 } else { icons.volume_x }}/>
+      </IconButton>
       <button class="ghost" aria-label="How to play" on.click={commands.show_help(true)}>
         <Icon name={icons.book_open}/><span class="wide-only">"How to play"</span>
       </button>

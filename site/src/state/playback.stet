@@ -2,6 +2,7 @@
 import ../rules/day { Minute, day_minutes }
 import ../rules/geyser { Geyser }
 import ./game
+import ./sound
 
 const minutes_a_second = 24.0
 const fast_forward = 4.0
@@ -34,7 +35,15 @@ task keep_time {
     // A hidden tab gets no frames, so a long gap counts as a short one.
     seconds = min(now - last_frame, 250.0) / 1000.0
     last_frame = now
-    move_to(@playhead + seconds * minutes_a_second * (if @is_fast { fast_forward } else { 1.0 }))
+    play_on(seconds)
+  }
+}
+
+fn play_on(seconds: F64) {
+  earlier = @minute
+  move_to(@playhead + seconds * minutes_a_second * (if @is_fast { fast_forward } else { 1.0 }))
+  for passed in earlier + 1..=@minute {
+    if game.trial.day.basins[passed].fired is some(geyser) { sound.erupt(geyser) }
   }
 }
 
