@@ -16,6 +16,13 @@ test "the first park can be won with the keyboard alone" {
   expect tab.is_visible("Promise kept!")
 }
 
+test "skipping to closing time with the spade still down keeps the channel and wins the star" {
+  tab = open_game()
+  tab.focus(cutaway)
+  press_keys(tab, "space left left up up up left left up up up s escape")
+  expect tab.is_visible("Promise kept!") and tab.count(css(".won")) == 1
+}
+
 test "rock stops the keyboard's spade, and leaving the ground keeps what was dug" {
   tab = open_game()
   tab.focus(cutaway)

@@ -40,7 +40,7 @@ fn forget_edits() {
 
 // The clock calls this at closing time.
 pub fn close_park() {
-  if @digging is not none or @trial.verdict != :kept { return }
+  if @trial.verdict != :kept { return }
   here = @park
   @saved.change(it => it.record_win(here))
 }

@@ -57,7 +57,9 @@ fn move_to(time: F64) {
   }
 }
 
+// The clock stands still during a stroke, so working its controls finishes any that's under way.
 pub fn play_or_pause() {
+  game.finish_stroke()
   if @is_over { @playhead = 0.0 }
   @is_playing = @can_play and not @is_playing
 }
@@ -66,6 +68,7 @@ pub fn toggle_speed() { @is_fast = not @is_fast }
 
 pub fn seek(time: Int) {
   if not @can_play { return }
+  game.finish_stroke()
   @is_playing = false
   move_to(F64(time))
 }
