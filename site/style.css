@@ -106,10 +106,11 @@ canvas { display: block; width: 100% }
 .controls input { flex: 1; min-width: 5rem; margin-inline: 0.4rem }
 .clock { width: 3.2rem; font-weight: 700; font-variant-numeric: tabular-nums; text-align: end }
 
-.tools { display: flex; flex-wrap: wrap; gap: 0.35rem 1.5rem; margin-top: 0.5rem }
-.tools .segmented { background: #e9dec6 }
-.tools label { flex: 1 1 14rem; display: flex; align-items: center; gap: 0.6rem; color: inherit }
-.tools input { flex: 1; min-width: 0; --primary: #7cc4f2; --primary-text: #7cc4f2 }
+.tools { margin-top: 0.5rem; padding: 0.3rem; border-radius: 8px; background: var(--paper) }
+.tools .segmented { display: flex }
+.tools button { flex: 1 }
+.tools label { display: flex; align-items: center; margin: 0.25rem 0.5rem 0; color: var(--ink) }
+.tools input { flex: 1; min-width: 0 }
 
 .sign {
   grid-area: sign;
@@ -128,6 +129,7 @@ canvas { display: block; width: 100% }
 
 .round { display: flex; flex-wrap: wrap; align-items: center; gap: 0.45rem; margin: 0.5rem 0 }
 .round:has(button) { gap: 0.2rem }
+.round button:nth-last-child(2) { margin-inline-start: auto }
 .round button { padding: 0; background: #0003; color: #fff6dc }
 .bead { display: block; aspect-ratio: 1; border-radius: 50% }
 .bead.for-small { width: 0.95rem; background: #5fd4bd }
@@ -145,11 +147,13 @@ canvas { display: block; width: 100% }
   .park { grid-template: "sign" "field" "report" "gauges" / minmax(0, 1fr) }
 }
 
-/* On a phone, the clock and its slider get a row of their own. */
+/* On a phone, the tabs wrap, and the slider gets a row of its own. */
 @media (width < 34rem) {
-  .controls .play { flex: 1 0 calc(100% - 15rem) }
-  .controls .clock { order: 1 }
-  .controls input { order: 1; flex-basis: 70% }
+  [role=tablist] { flex-wrap: wrap; gap: 0 0.9rem }
+  [role=tab] { font-size: 0.82rem }
+  .controls { gap: 0.2rem 0 }
+  .controls .play { flex: 1 }
+  .controls input { order: 1; flex-basis: 90% }
   .geyser { padding-inline: 0.55rem; font-size: 0.8rem }
 }
 

@@ -47,7 +47,7 @@ fn paint_paper(pen: Pen, strip: Strip) {
   opening = strip.x(warm_up_minutes)
   pen.fill_style = "#ece1c8"
   pen.fill_rect(margin, 2, opening - margin, paper_bottom - 2.0)
-  write(pen, "Warm-up", Point(margin + 3.0, 11.0), :left, ink)
+  write(pen, "Warm-up", Point(opening - 18.0, 11.0), :right, ink)
 
   for hour in 0..=day_minutes / 60 {
     (minute, x) = (hour * 60, strip.x(hour * 60))
@@ -82,8 +82,8 @@ fn paint_lane(pen: Pen, strip: Strip, trial: Trial, geyser: Geyser) {
     heat.push(Point(strip.x(minute), floor - lane_height * warmth(channel)))
   }
 
-  shape(pen, level + [Point(strip.x(strip.now), floor)], water_ink)
   paint_thefts(pen, strip, trial, geyser)
+  shape(pen, level + [Point(strip.x(strip.now), floor)], water_ink)
   line(pen, heat, 1.5, heat_ink)
   disc(pen, heat[strip.now], 3.0, heat_ink)
 

@@ -98,11 +98,19 @@ fn paint_mass(pen: Pen, squares: [Square], across: F64, color: Str) {
   for i, square in squares {
     shape(pen, lump(center(square), across / 2.0), color)
     for other in squares[..i] {
-      if other.touches(square) {
+      if are_fused(squares, square, other) {
         shape(pen, lump(center(square).toward(center(other), 0.5), across / 2.0), color)
       }
     }
   }
+}
+
+// Two squares on a diagonal are fused only as part of a solid block of four.
+fn are_fused(squares: [Square], a: Square, b: Square) -> Bool {
+  (a.column - b.column).abs() <= 1
+    and (a.row - b.row).abs() <= 1
+    and squares.has(Square { ..a, row: b.row })
+    and squares.has(Square { ..b, row: a.row })
 }
 
 fn lump(at: Point, radius: F64) -> List<Point> {
