@@ -17,3 +17,13 @@ test "the page fits a phone, and can be won there" {
   expect headline(tab) == "Promise kept!" and color_of(tab, 2, 3).r > 240
   expect not tab.overflows_horizontally(css("html"))
 }
+
+test "random clicks and keys don't break the page, or unbalance the ledger" {
+  set_time_limit(180s)
+  tab = open_game()
+  tab.click("Your Park")
+  dig(tab, [(7, 6), (4, 6), (4, 0)])
+  tab.run_random_steps(40)
+  figures = tab.texts(css(".ledger dd")).filter_map(figure => figure.replace(",", "").to_int())
+  expect figures.size == 4 and figures[0] == figures[1..].sum()
+}

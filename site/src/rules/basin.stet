@@ -48,12 +48,12 @@ pub fn Basin.advance(edit self) {
   }
 
   // The neighbor gets only what the thief has no room for, until the thief is full or it erupts.
-  claim if old @thief is some(thief) and @fired is none {
+  claim if old @thief is some(thief) and @fired != thief {
     spec victim = thief.neighbor()
     spec taken = min(@flow, before.at(thief).room())
     @channels.at(thief).water == before.at(thief).water + taken
       and @channels.at(victim).water <= before.at(victim).water + @flow - taken
-      and (@thief == thief) == (@channels.at(thief).room() > 0)
+      and (@thief == thief) == (@channels.at(thief).room() > 0 and @fired is none)
   }
 
   // No water leaves a channel except by erupting, and none is spilled while a channel has room.

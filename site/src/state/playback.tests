@@ -46,6 +46,9 @@ test "the ledger and the meters show the minute on the clock" {
   expect tab.texts(css(".ledger dt")) == ["entered", "stored", "erupted", "overflowed"]
   expect tab.texts(css(".ledger dd")) == ["2,000", "200", "300", "1,500"]
   expect tab.texts(css(".meters span")) == ["100 in it", "93 °C", "100 in it", "51 °C"]
+  track = tab.bounding_boxes(css(".meter"))[0].width
+  bars = tab.bounding_boxes(css(".meter > div")).map(bar => (100.0 * bar.width / track).round())
+  expect bars == [100.0, 91.0, 100.0, 39.0]
   go_to_minute(tab, 206)
   expect tab.texts(css(".ledger dd")) == ["2,060", "100", "400", "1,560"]
   expect tab.texts(css(".meters span")) == ["0 in it", "dry", "100 in it", "54 °C"]
