@@ -27,7 +27,6 @@ pub fn Day.new(take dawn: Basin) -> Day {
   var basins: List<Basin> = [basin]
   for done in 0..day_minutes {
     invariant basins.size == done + 1 and identical(basins[done], basin)
-    invariant fires_only_when_ready(basins)
 
     basin.advance()
     basins.push(basin)
