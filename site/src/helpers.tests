@@ -23,6 +23,13 @@ pub fn color_of(tab: BrowserTab, column: Int, row: Int) -> TestColor {
   tab.color_at(cutaway, x, y)
 }
 
+// The color at a point of the picture, which is 900 across.
+pub fn color_at(tab: BrowserTab, x: F64, y: F64) -> TestColor {
+  wait(250ms)
+  scale = tab.bounding_box(cutaway).width / 900.0
+  tab.color_at(cutaway, x * scale, y * scale)
+}
+
 pub fn point_at(tab: BrowserTab, square: (Int, Int)) {
   (x, y) = place_of(tab, square.0, square.1)
   tab.point_at(cutaway, x, y)

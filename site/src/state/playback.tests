@@ -1,5 +1,5 @@
 import test_tabs { css, wait }
-import ../helpers { clock, color_of, dig, go_to_minute, hold, open_game, winning_path }
+import ../helpers { clock, color_at, color_of, dig, go_to_minute, hold, open_game, winning_path }
 
 with test_tabs
 
@@ -64,6 +64,15 @@ test "the water rises, turns from blue to red, and goes up from the right vent" 
   go_to_minute(tab, 77)
   expect color_of(tab, 3, 0).b < 40
   expect color_of(tab, 3, -1).r > 225 and color_of(tab, 11, -2).r < 215
+}
+
+test "the victim of a theft is tagged, and the overflow runs only once both are full" {
+  tab = open_game()
+  dig(tab, winning_path)
+  go_to_minute(tab, 150)
+  expect color_at(tab, 240.0, 323.0).g == 194 and color_at(tab, 600.0, 608.0).b < 40
+  go_to_minute(tab, 160)
+  expect color_at(tab, 240.0, 323.0).g < 130 and color_at(tab, 600.0, 608.0).b > 180
 }
 
 test "for someone who wants less motion, the day waits to be started" {
