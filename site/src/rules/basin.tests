@@ -40,3 +40,10 @@ test "a geyser with no channel takes no water, and isn't robbed" {
   basin.run(16)
   expect basin.fired == :big and basin.levels() == (0, 0) and not basin.is_robbed(:small)
 }
+
+test "an odd barrel goes to the big geyser, even if it's the only one" {
+  var steady = Basin(5, [0], [0]), trickle = Basin(1, [0], [0])
+  steady.run(1)
+  trickle.run(12)
+  expect steady.levels() == (2, 3) and trickle.levels() == (2, 10)
+}

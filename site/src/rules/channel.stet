@@ -24,10 +24,15 @@ pub fn Channel.new(take squares: List<Embers>) -> Channel { Channel { squares } 
 
 pub fn Channel.capacity(self) -> Int { @squares.size * barrels_per_square }
 
-pub fn Channel.room(self) -> Int { @capacity() - @water }
+pub fn Channel.room(self) -> Int {
+  claim result == 10 * @squares.size - @water
+
+  @capacity() - @water
+}
 
 pub fn Channel.degrees(self) -> Int {
   claim spring_degrees <= result <= boiling_degrees
+  claim if @water == 0 { result == 20 } else { result == 20 + @heat / @water }
 
   if @water == 0 { spring_degrees } else { spring_degrees + @heat / @water }
 }

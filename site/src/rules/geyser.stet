@@ -9,6 +9,8 @@ pub table Geyser | title: Str {
 pub Geyser is Json
 
 pub fn Geyser.neighbor(self) -> Geyser {
+  claim result != self
+
   match self {
     :small => :big
     :big => :small
@@ -22,6 +24,11 @@ pub fn Pair.at(self, geyser: Geyser) -> edit T {
     :small => @small
     :big => @big
   }
+}
+
+// Most claims find a geyser's channel or vent by `at`, so they wouldn't notice if it swapped them.
+pub proof fn each_geyser_has_its_own(pair: Pair<Int>) {
+  claim pair.at(:small) == pair.small and pair.at(:big) == pair.big
 }
 
 // Reads eruptions that are written as in "ssB".
