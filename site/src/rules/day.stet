@@ -1,5 +1,5 @@
 // A whole day at a basin, from dry channels at dawn until the park closes.
-import ./basin { Basin }
+import ./basin { Basin, follows }
 import ./geyser { Geyser }
 
 pub const day_minutes = 720
@@ -13,16 +13,21 @@ pub data Eruption { minute: Minute, geyser: Geyser }
 
 // The basin as it is at each minute. Everything that the page shows is read from here.
 pub type Day { pub readonly basins: List<Basin> }
-  claim @basins.size == day_minutes + 1
-  claim fires_only_when_ready(@basins)
+  claim @basins.size == 12 * 60 + 1
+  claim every minute in 1..@basins.size { follows(@basins[minute - 1], @basins[minute]) }
+  claim every minute in 0..@basins.size { is_later(@basins[0], @basins[minute], minute) }
 
-spec fn fires_only_when_ready(basins: [Basin]) -> Bool {
-  every minute in 1..basins.size {
-    if basins[minute].fired is some(geyser) { basins[minute - 1].channels.at(geyser).is_ready() }
-  }
+// The same spring has fed the same channels for that many minutes.
+spec fn is_later(dawn: Basin, now: Basin, minutes: Int) -> Bool {
+  now.flow == dawn.flow
+    and now.entered == dawn.entered + minutes * dawn.flow
+    and now.channels.small.squares == dawn.channels.small.squares
+    and now.channels.big.squares == dawn.channels.big.squares
 }
 
 pub fn Day.new(take dawn: Basin) -> Day {
+  claim result.basins[0] == dawn
+
   var basin = dawn
   var basins: List<Basin> = [basin]
   for done in 0..day_minutes {
@@ -35,11 +40,20 @@ pub fn Day.new(take dawn: Basin) -> Day {
   Day { basins }
 }
 
+// Whatever the rules of a minute say, no day has an eruption from a channel that's short or cool.
+pub proof fn fires_only_when_full_and_boiling(day: Day, minute: Minute, geyser: Geyser) {
+  require minute > 0 and day.basins[minute].fired == geyser
+
+  spec channel = day.basins[minute - 1].channels.at(geyser)
+  claim channel.water == 10 * channel.squares.size > 0 and channel.degrees() == 100
+}
+
 pub fn Day.eruptions(self, from: Minute = 0) -> List<Eruption> {
   claim every eruption in result {
     eruption.minute >= from and @basins[eruption.minute].fired == eruption.geyser
   }
 
+  claim every i in 1..result.size { result[i - 1].minute < result[i].minute }
   claim result.map(it => it.geyser) == @basins[from..].filter_map(basin => basin.fired)
 
   var found = List<Eruption>()
