@@ -1,7 +1,7 @@
 // What's kept between visits.
 import json { Json }
 import ./basin { Flow }
-import ./ground { Ground, Square }
+import ./ground { Square }
 import ./parks { Park }
 import ./promise { Round }
 import ./steps
@@ -24,7 +24,7 @@ pub fn Notebook.setup(self, park: Park) -> Setup {
   fresh = park.fresh_setup()
   routes = @routes.get(park.name) else return fresh
   if park == :your_own and @design is some(design) {
-    ground = Ground { ..fresh.plan.ground, magma: design.magma, granite: design.granite }
+    ground = fresh.plan.ground.with_rocks(design.magma, design.granite)
     return Setup { plan: steps.to_plan(ground, routes), flow: design.flow, round: design.round }
   }
 

@@ -2,8 +2,8 @@
 import storage
 import extra/undo { History }
 import ../rules/basin { Flow }
-import ../rules/ground { Square }
-import ../rules/landscaping { Rock }
+import ../rules/ground { Rock, Square }
+import ../rules/landscaping
 import ../rules/notebook { Notebook }
 import ../rules/parks { Park }
 import ../rules/promise { Round }

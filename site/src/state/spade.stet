@@ -2,8 +2,7 @@
 import widgets/toasts
 import ../paint/layout { Point }
 import ../rules/geyser { Geyser }
-import ../rules/ground { Square }
-import ../rules/landscaping { Rock }
+import ../rules/ground { Rock, Square }
 import ./game
 
 pub var cursor: Square? = none

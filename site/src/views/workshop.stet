@@ -1,7 +1,8 @@
 // The controls that only the player's own park has.
 import icons { Icon }
 import ../rules/basin { Flow, strongest_flow }
-import ../rules/landscaping { Rock }
+import ../rules/ground { Rock }
+import ../rules/landscaping
 import ../rules/promise { longest_round }
 import ../state/game
 import ../state/spade
