@@ -29,20 +29,41 @@ pub fn Plan.new(take ground: Ground) -> Plan { Plan { ground, routes: [[], []] }
 
 pub fn Plan.tip(self, slot: Slot) -> Square { @routes[slot].last() else @ground.spring }
 
-pub fn Plan.is_finished(self, slot: Slot) -> Bool { @ground.vent_at(@tip(slot)) is not none }
+pub spec fn Plan.leads_to(self, slot: Slot, geyser: Geyser) -> Bool {
+  @routes[slot].last() == @ground.vents.at(geyser)
+}
+
+pub fn Plan.is_finished(self, slot: Slot) -> Bool {
+  claim result == (@leads_to(slot, :small) or @leads_to(slot, :big))
+
+  @ground.vent_at(@tip(slot)) is not none
+}
 
 pub fn Plan.slot_at(self, square: Square) -> Slot? {
   if @routes[0].has(square) { 0 } else if @routes[1].has(square) { 1 } else { none }
 }
 
 pub fn Plan.slot_of(self, geyser: Geyser) -> Slot? {
+  claim every slot: Slot { (result == slot) == @leads_to(slot, geyser) }
+
   slots.first_where(slot => @ground.vent_at(@tip(slot)) == geyser)
 }
 
 pub fn Plan.is_connected(self, geyser: Geyser) -> Bool { @slot_of(geyser) is not none }
 
+// A geyser's channel is the route that ends at its vent, square for square.
+pub spec fn Plan.gives(self, geyser: Geyser, channel: [Embers]) -> Bool {
+  channel.is_empty() == not (@leads_to(0, geyser) or @leads_to(1, geyser)) and every slot: Slot {
+    if @leads_to(slot, geyser) {
+      channel == @routes[slot].map(square => @ground.embers(square))
+    }
+  }
+}
+
 // How hot each square of a geyser's channel is. There are none until it's connected.
 pub fn Plan.embers_along(self, geyser: Geyser) -> List<Embers> {
+  claim @gives(geyser, result)
+
   slot = @slot_of(geyser) else return []
   @routes[slot].map(square => @ground.embers(square))
 }

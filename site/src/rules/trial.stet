@@ -20,6 +20,15 @@ pub type Trial {
   claim @verdict == promise.judge(@round, @day.order_after_warm_up())
 
 pub fn Trial.new(setup: Setup) -> Trial {
+  spec basins = result.day.basins
+  claim result.round == setup.round and basins[0].is_dry()
+  claim every minute, basin in basins {
+    basin.flow == setup.flow
+      and basin.entered == minute * setup.flow
+      and setup.plan.gives(:small, basin.channels.small.squares)
+      and setup.plan.gives(:big, basin.channels.big.squares)
+  }
+
   plan = setup.plan
   whole_day = Day(Basin(setup.flow, plan.embers_along(:small), plan.embers_along(:big)))
   order = whole_day.order_after_warm_up()

@@ -26,3 +26,12 @@ test "a slip is known from the minute that it happens" {
 }
 
 expect pace_alone(10, [0, 0]) is none
+
+test "a geyser's pace alone is the gap between all of its eruptions, whichever geyser it is" (
+  flow: Flow,
+  squares: List<Embers>,
+) {
+  minutes = Day(Basin(flow, [], squares)).eruptions().map(it => Int(it.minute))
+  pace = pace_alone(flow, squares) else 721
+  expect minutes == List.filled_by(720 / pace, i => pace * (i + 1))
+}
