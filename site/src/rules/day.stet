@@ -48,13 +48,17 @@ pub proof fn fires_only_when_full_and_boiling(day: Day, minute: Minute, geyser: 
   claim channel.water == 10 * channel.squares.size > 0 and channel.degrees() == 100
 }
 
-pub fn Day.eruptions(self, from: Minute = 0) -> List<Eruption> {
-  claim every eruption in result {
-    eruption.minute >= from and @basins[eruption.minute].fired == eruption.geyser
-  }
+// The log has every eruption from that minute on, in order and at its own time, and nothing else.
+pub spec fn Day.is_logged_by(self, log: [Eruption], from: Minute) -> Bool {
+  log.map(it => it.geyser) == @basins[from..].filter_map(basin => basin.fired)
+    and (every it in log { it.minute >= from and @basins[it.minute].fired == it.geyser })
+    and every later in 0..log.size {
+      every earlier in 0..later { log[earlier].minute < log[later].minute }
+    }
+}
 
-  claim every i in 1..result.size { result[i - 1].minute < result[i].minute }
-  claim result.map(it => it.geyser) == @basins[from..].filter_map(basin => basin.fired)
+pub fn Day.eruptions(self, from: Minute = 0) -> List<Eruption> {
+  claim @is_logged_by(result, from)
 
   var found = List<Eruption>()
   for minute in from..=day_minutes {

@@ -32,9 +32,22 @@ pub fn judge(round: Round, order: [Geyser]) -> Verdict {
   if order.size < rounds_needed * round.size { :too_few } else { :kept }
 }
 
+// Someone who compares the two rows of beads comes to the same verdict.
+pub spec fn explains(verdict: Verdict, seen: [Geyser], due: [Geyser]) -> Bool {
+  match verdict {
+    :kept => seen == due
+    :too_few => seen.size < due.size and seen == due[..seen.size]
+    :out_of_turn(position) => position < seen.size <= due.size
+      and seen[..position] == due[..position]
+      and seen[position] != due[position]
+  }
+}
+
 // What was promised in place of each eruption, and then any more that it takes to be enough.
 pub fn promised(round: Round, order: [Geyser]) -> List<Geyser> {
   claim result.size == max(order.size, 3 * round.size)
+  claim any start in 0..round.size { follows(round, start, result, result.size) }
+  claim explains(judge(round, order), order, result)
 
   start = best_start(round, order)
   count = max(order.size, rounds_needed * round.size)

@@ -13,7 +13,19 @@ pub type Standing =
   | kept
 
 pub fn standing(trial: Trial, now: Minute) -> Standing {
+  spec is_dug = every it in trial.round { trial.day.basins[0].channels.at(it).squares.size > 0 }
   claim (result == :kept) == (now == 720 and trial.verdict == :kept)
+  claim (result == :too_few) == (is_dug and now == 720 and trial.verdict == :too_few)
+  claim (result == :warming_up) == (is_dug and now < 180)
+  claim every position: Size {
+    (result == :slipped(position)) == (is_dug and trial.slip_by(now) == position)
+  }
+
+  claim if result is :unconnected(geyser) {
+    trial.round.has(geyser) and trial.day.basins[0].channels.at(geyser).squares.is_empty()
+  }
+
+  claim if result == :in_order_so_far { is_dug and 180 <= now < 720 }
 
   if now == day_minutes and trial.verdict == :kept { return :kept }
 
@@ -27,10 +39,26 @@ pub fn standing(trial: Trial, now: Minute) -> Standing {
   if now < day_minutes { :in_order_so_far } else { :too_few }
 }
 
+// Whatever the rule says, a geyser is blamed only for an eruption that the visitors have seen, when
+// its neighbor was due.
+pub proof fn nobody_is_blamed_unfairly(trial: Trial, now: Minute, position: Size) {
+  require standing(trial, now) == :slipped(position)
+  claim position < trial.seen.size <= trial.promised.size
+
+  spec blamed = trial.seen[position]
+  claim 180 <= blamed.minute <= now and trial.day.basins[blamed.minute].fired == blamed.geyser
+  claim trial.promised[position] == blamed.geyser.neighbor()
+}
+
 pub type Mood = waiting | good | bad
 pub data Report { mood: Mood, headline: Text, detail: Text }
 
 pub fn Report.new(trial: Trial, now: Minute) -> Report {
+  claim never panics
+  spec so_far = standing(trial, now)
+  claim (result.mood == :good) == (so_far == :kept)
+  claim (result.mood == :bad) == (so_far is :slipped(_) | :too_few)
+
   (mood, headline, detail) = match standing(trial, now) {
     :unconnected(geyser) => (Mood.waiting, "Dig a channel", invitation(geyser))
     :warming_up =>
@@ -55,6 +83,11 @@ fn shortfall(trial: Trial) -> Text {
 }
 
 fn blame(trial: Trial, position: Size) -> Text {
+  proved require trial.verdict == :out_of_turn(position)
+  spec culprit = trial.seen[position].geyser
+  spec time = clock_time(trial.seen[position].minute)
+  claim result == "At {time}, {culprit.title} took {culprit.neighbor().title}’s turn."
+
   eruption = trial.seen[position]
   due = trial.promised[position]
   "At {clock_time(eruption.minute)}, {eruption.geyser.title} took {due.title}’s turn."

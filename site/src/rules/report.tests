@@ -36,3 +36,11 @@ test "a day without eruptions is no success" {
 expect words("LL", 720).starts_with("Dig a channel: Drag from the spring to Pip")
 expect describe(order_of("ssB")) == "Pip twice, then Old Thunder"
 expect describe(order_of("sBBBs")) == "Pip, then Old Thunder 3 times, then Pip"
+
+test "a geyser that erupts too seldom falls short, though nothing was out of turn" {
+  var setup = setup_with(:opening_day, ["", "RRURUUUURU"])
+  setup.round = order_of("BB")
+  expect standing(Trial(setup), 719) == :in_order_so_far
+  expect Report(Trial(setup), 720).detail
+    == "The visitors saw 4 eruptions, and it takes 6. Pass more embers."
+}

@@ -18,6 +18,9 @@ pub type Trial {
   pub readonly promised: List<Geyser>,
 }
   claim @verdict == promise.judge(@round, @day.order_after_warm_up())
+  claim @day.is_logged_by(@seen, 180)
+  claim @promised == promise.promised(@round, @seen.map(it => it.geyser))
+  claim promise.explains(@verdict, @seen.map(it => it.geyser), @promised)
 
 pub fn Trial.new(setup: Setup) -> Trial {
   spec basins = result.day.basins
@@ -42,11 +45,28 @@ pub fn Trial.new(setup: Setup) -> Trial {
 }
 
 pub fn Trial.seen_by(self, minute: Minute) -> List<Geyser> {
-  @seen.filter(eruption => eruption.minute <= minute).map(eruption => eruption.geyser)
+  claim result.size <= @seen.size
+  claim every i, eruption in @seen {
+    if eruption.minute <= minute { result.get(i) == eruption.geyser } else { i >= result.size }
+  }
+
+  var order = List<Geyser>()
+  for eruption in @seen {
+    if eruption.minute > minute { break }
+    order.push(eruption.geyser)
+  }
+
+  order
 }
 
 // The position of the eruption that broke the promise, if that has happened by the given time.
 pub fn Trial.slip_by(self, minute: Minute) -> Size? {
+  claim never panics
+  claim every position: Size {
+    (result == position)
+      == (@verdict == :out_of_turn(position) and @seen[position].minute <= minute)
+  }
+
   :out_of_turn(position) = @verdict else return none
   if @seen[position].minute <= minute { position } else { none }
 }
