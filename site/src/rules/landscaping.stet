@@ -3,14 +3,13 @@ import ./geyser { Geyser }
 import ./ground { Rock, Square }
 import ./plan { Plan }
 import ./promise { Round }
-import ./steps
 
 // Puts a rock on a square, or takes it away if it's there already. A route that ran through that
 // square now stops short of it. The spring and the vents can't be covered.
 pub fn toggle_rock(plan: Plan, rock: Rock, square: Square) -> Plan {
-  var ground = copy plan.ground
-  ground.set_rock(square, if ground.rock_at(square) == rock { none } else { rock })
-  steps.to_plan(ground, steps.of_plan(plan))
+  var changed = copy plan
+  changed.set_rock(square, if plan.ground.rock_at(square) == rock { none } else { rock })
+  changed
 }
 
 pub fn swap_beat(round: Round, beat: Size) -> Round {

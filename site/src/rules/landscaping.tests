@@ -1,5 +1,6 @@
 import ./geyser { order_of }
 import ./helpers { square, test_ground }
+import ./steps
 
 const dug = steps.to_plan(test_ground, ["LLUUUUUU", "RRUUUUUU"])
 

@@ -1,7 +1,7 @@
 // The channels that the player has dug.
 import ./channel { Embers }
 import ./geyser { Geyser }
-import ./ground { Ground, Square }
+import ./ground { Ground, Rock, Square }
 
 // There's room for two routes. One belongs to a geyser only once it has reached that geyser's vent.
 pub type Slot = Int where 0 <= it <= 1
@@ -25,7 +25,11 @@ spec fn is_sound(ground: Ground, route: [Square]) -> Bool {
   }
 }
 
-pub fn Plan.new(take ground: Ground) -> Plan { Plan { ground, routes: [[], []] } }
+pub fn Plan.new(take ground: Ground) -> Plan {
+  claim result.ground == ground and result.routes[0].is_empty() and result.routes[1].is_empty()
+
+  Plan { ground, routes: [[], []] }
+}
 
 pub fn Plan.tip(self, slot: Slot) -> Square { @routes[slot].last() else @ground.spring }
 
@@ -77,13 +81,11 @@ pub fn Plan.can_dig(self, slot: Slot, square: Square) -> Bool {
 
 // Returns false if the route can't go there.
 pub fn Plan.dig(edit self, slot: Slot, square: Square) -> Bool {
-  claim if result {
-    @routes[slot] == old @routes[slot] + [square]
-  } else {
-    identical(self, old self)
-  }
-
-  claim @routes[1 - slot] == old @routes[1 - slot]
+  // It refuses only what would break the rules of a plan.
+  spec longer = old @routes[slot] + [square]
+  claim result == (is_sound(@ground, longer) and not @routes[1 - slot].has(square))
+  claim if result { @routes[slot] == longer } else { identical(self, old self) }
+  claim @routes[1 - slot] == old @routes[1 - slot] and @ground == old @ground
 
   if not @can_dig(slot, square) { return false }
   @routes[slot].push(square)
@@ -92,7 +94,37 @@ pub fn Plan.dig(edit self, slot: Slot, square: Square) -> Bool {
 
 // Fills in all of a route but its first `kept` squares.
 pub fn Plan.cut_back(edit self, slot: Slot, kept: Size) {
-  claim @routes[1 - slot] == old @routes[1 - slot]
+  spec route = old @routes[slot]
+  claim @routes[slot] == route[..min(kept, route.size)]
+  claim @routes[1 - slot] == old @routes[1 - slot] and @ground == old @ground
 
   @routes[slot].truncate(kept)
+}
+
+// A route that ran through the square now stops just short of it, and any other is left alone.
+pub fn Plan.set_rock(edit self, square: Square, rock: Rock?) {
+  spec before = old self
+  claim @ground.spring == before.ground.spring and @ground.vents == before.ground.vents
+  claim if @ground.can_hold_rock(square) { @ground.rock_at(square) == rock }
+  claim every other: Square {
+    other == square or @ground.rock_at(other) == before.ground.rock_at(other)
+  }
+
+  claim every slot: Slot {
+    route = before.routes[slot]
+    @routes[slot] == if @ground.rock_at(square) is none { route } else { up_to(route, square) }
+  }
+
+  var ground = copy @ground
+  ground.set_rock(square, rock)
+  if ground.rock_at(square) is not none {
+    if @routes[0].find(square) is some(position) { @cut_back(0, position) }
+    if @routes[1].find(square) is some(position) { @cut_back(1, position) }
+  }
+
+  @ground = ground
+}
+
+spec fn up_to(route: [Square], square: Square) -> [Square] {
+  route[..route.find(square) else route.size]
 }
