@@ -74,8 +74,11 @@ fn Stroke.dig_toward(edit self, slot: Slot, target: Square) -> Bool {
 }
 
 fn Stroke.leave_spring(edit self, target: Square) {
-  for square in steps_toward(@spade(), target) {
+  ways = steps_toward(@spade(), target)
+  for square in ways {
     if slots.first_where(it => @dug.routes[it].first() == square) is some(slot) {
+      // A drag that only drifts to its side mustn't tear up a finished channel.
+      if @dug.is_finished(slot) and ways.size > 1 { continue }
       @pick_up(slot, square)
       return
     }

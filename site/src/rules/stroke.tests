@@ -52,3 +52,12 @@ test "no stroke changes both routes" (start: Square, path: List<Square>) {
   routes = after(both, [first, start] + path)
   expect routes[0] == both[0] or routes[1] == both[1]
 }
+
+test "a slanting drag from the spring starts a new route, and leaves a finished one alone" {
+  expect after(["", "RRUUUUUU"], [spring, square(8, 5)]) == ["UR", "RRUUUUUU"]
+}
+
+test "a third channel that drifts sideways doesn't pick up a finished one" {
+  drift = each(square(8, 5), square(8, 4), square(6, 2), square(11, 5))
+  expect after(both, [spring, square(7, 5), drift]) == both
+}
