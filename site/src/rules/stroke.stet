@@ -9,11 +9,35 @@ pub type Stroke {
   pub readonly held: Slot? = none,
   // What the route had from the place where it was picked up. Coming back to this rejoins it.
   pub readonly tail: List<Square> = [],
+  // The plan as it was before the press.
+  original: ProofOnly<Plan>,
 }
+  claim @dug.ground == @original.ground
+  claim every slot: Slot { @held == slot or @dug.routes[slot] == @original.routes[slot] }
+  // The tail is the end of the route as it was, and a finished channel is never held without one.
+  claim if @held is some(slot) {
+    route = @original.routes[slot]
+    @tail.size <= route.size
+      and @tail == route[route.size - @tail.size..]
+      and if @original.is_finished(slot) { @tail.size > 0 }
+  } else {
+    @tail.is_empty()
+  }
 
 // A stroke can begin on the spring, on a route, or just past the end of either.
 pub fn begin(plan: Plan, square: Square) -> Stroke? {
-  var stroke = Stroke { dug: plan }
+  spec is_on_plan = square == plan.ground.spring or plan.slot_at(square) is not none
+  claim (result is not none) == (is_on_plan or plan.can_dig(0, square) or plan.can_dig(1, square))
+  claim if result is some(stroke) { stroke.original == plan and stroke.spade() == square }
+
+  // A press picks up the route that it's on, and no other finished one.
+  claim every slot: Slot {
+    if result is some(stroke) and (plan.is_finished(slot) or is_on_plan) {
+      (stroke.held == slot) == plan.routes[slot].has(square)
+    }
+  }
+
+  var stroke = Stroke { dug: plan, original: proof_only(plan) }
   if square == plan.ground.spring { return stroke }
 
   if plan.slot_at(square) is some(slot) {
@@ -28,6 +52,8 @@ pub fn begin(plan: Plan, square: Square) -> Stroke? {
 }
 
 fn Stroke.pick_up(edit self, slot: Slot, square: Square) {
+  proved require @held is none and @dug.routes[slot].has(square)
+
   position = @dug.routes[slot].find(square) else panic("the square isn't on that route")
   @held = slot
   @tail = @dug.routes[slot][position..]
@@ -40,10 +66,27 @@ pub fn Stroke.spade(self) -> Square {
 
 // The plan that letting go now would leave.
 pub fn Stroke.outcome(self) -> Plan {
+  claim result.ground == @original.ground
+  claim every slot: Slot {
+    @held == slot or result.routes[slot] == @original.routes[slot]
+  }
+
+  // It's what was dug, and then as much of the tail as can be rejoined.
+  claim if @held is some(slot) {
+    dug = @dug.routes[slot]
+    rest = if @tail.find(@spade()) is some(joint) { @tail[joint + 1..] } else { [] }
+    added = result.routes[slot].size - dug.size
+    0 <= added <= rest.size
+      and result.routes[slot] == dug + rest[..added]
+      and (added == rest.size or not result.can_dig(slot, rest[added]))
+  }
+
   slot = @held else return @dug
   joint = @tail.find(@spade()) else return @dug
   var joined = @dug
-  for square in @tail[joint + 1..] {
+  for done, square in @tail[joint + 1..] {
+    invariant joined.routes[slot] == @dug.routes[slot] + @tail[joint + 1..][..done]
+
     if not joined.dig(slot, square) { break }
   }
 
@@ -53,6 +96,23 @@ pub fn Stroke.outcome(self) -> Plan {
 // Backs up if the target is on the held route, and otherwise digs toward it until something is in
 // the way. A quick pointer skips squares, so the target may be anywhere.
 pub fn Stroke.drag_to(edit self, target: Square) {
+  claim terminates
+  claim @original == old @original
+  claim if old @held is not none { @held == old @held }
+
+  // It follows the pointer to the next square, or back to any that the route has passed.
+  claim if old @held is some(slot) {
+    route = old @dug.routes[slot]
+    (if (old @dug).can_dig(slot, target) { @dug.routes[slot] == route + [target] })
+      and (if route.find(target) is some(at) { @dug.routes[slot] == route[..at + 1] })
+      and (if target == @dug.ground.spring { @dug.routes[slot].is_empty() })
+  }
+
+  // From the spring, it picks up a finished channel only by heading straight along it.
+  claim if old @held is none and @held is some(slot) and @original.is_finished(slot) {
+    is_in_line(@original.ground.spring, @original.routes[slot][0], target)
+  }
+
   if @held is none { @leave_spring(target) }
   slot = @held else return
 
@@ -61,11 +121,32 @@ pub fn Stroke.drag_to(edit self, target: Square) {
   } else if @dug.routes[slot].find(target) is some(position) {
     @dug.cut_back(slot, position + 1)
   } else {
-    while @dig_toward(slot, target) {}
+    spec before = @dug
+    while @dig_toward(slot, target) {
+      invariant if before.can_dig(slot, target) {
+        identical(@dug, before) or @dug.routes[slot] == before.routes[slot] + [target]
+      }
+
+      decreases (@spade().column - target.column).abs() + (@spade().row - target.row).abs()
+    }
   }
 }
 
+// Going on from `from` through its neighbor `next`, without turning, would reach the target.
+spec fn is_in_line(from: Square, next: Square, target: Square) -> Bool {
+  next.column - from.column == (target.column - from.column).clamp(-1, 1)
+    and next.row - from.row == (target.row - from.row).clamp(-1, 1)
+}
+
 fn Stroke.dig_toward(edit self, slot: Slot, target: Square) -> Bool {
+  proved require @held == slot
+  claim if old @spade() == target { not result }
+  claim if (old @dug).can_dig(slot, target) {
+    result and @dug.routes[slot] == old @dug.routes[slot] + [target]
+  }
+
+  claim if not result { identical(self, old self) }
+
   for square in steps_toward(@spade(), target) {
     if @dug.dig(slot, square) { return true }
   }
@@ -74,6 +155,8 @@ fn Stroke.dig_toward(edit self, slot: Slot, target: Square) -> Bool {
 }
 
 fn Stroke.leave_spring(edit self, target: Square) {
+  proved require @held is none
+
   ways = steps_toward(@spade(), target)
   for square in ways {
     if slots.first_where(it => @dug.routes[it].first() == square) is some(slot) {
@@ -99,9 +182,33 @@ fn spare_slot(plan: Plan) -> Slot? {
 
 // The neighbors that are nearer to the target, with the more direct one first.
 fn steps_toward(from: Square, target: Square) -> List<Square> {
+  claim if from == target { result.is_empty() }
+  claim if from.touches(target) { result == [target] }
+
   across = target.column - from.column
   down = target.row - from.row
   var steps = [from.moved(across.clamp(-1, 1), 0), from.moved(0, down.clamp(-1, 1))]
   if down.abs() > across.abs() { steps.reverse() }
   steps.filter_map(it => it).filter(square => square != from)
+}
+
+// Pressing on a channel and letting go again does it no harm.
+pub proof fn a_press_changes_nothing(plan: Plan, slot: Slot, square: Square) {
+  require plan.routes[slot].has(square)
+  claim if begin(plan, square) is some(stroke) { stroke.outcome() == plan }
+
+  stroke = begin(plan, square) else return
+  route = plan.routes[slot]
+  at = route.find(square) else return
+  prove stroke.held == slot and stroke.tail == route[at..]
+  prove stroke.dug.routes[slot] == route[..at + 1]
+  prove stroke.tail.find(stroke.spade()) == 0
+  after = stroke.outcome()
+  size = after.routes[slot].size
+  prove at < size <= route.size and after.routes[slot] == route[..size]
+  prove after.routes[1 - slot] == plan.routes[1 - slot]
+  prove if size < route.size { not after.can_dig(slot, route[size]) }
+  prove if size < route.size { after.tip(slot) == route[size - 1] }
+  prove if size < route.size { after.can_dig(slot, route[size]) }
+  prove after.routes[slot] == route
 }
