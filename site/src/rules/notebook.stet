@@ -1,6 +1,7 @@
 // What's kept between visits.
 import json { Json }
 import ./basin { Flow }
+import ./geyser { Geyser }
 import ./ground { Square }
 import ./parks { Park }
 import ./promise { Round }
@@ -19,6 +20,42 @@ pub data Notebook {
 }
 
 pub Notebook is Json
+
+// Saved text may have been damaged, or written by another version. Only the parts that can't be
+// read are lost, so that a bad design doesn't take the stars with it.
+pub fn read(text: Str) -> Notebook? {
+  if json.try_decode<Notebook>(text) is some(whole) { return whole }
+
+  doc = json.parse(text) catch _ { return none }
+  var notebook = Notebook {
+    won: readable_items<Text>(doc.at("won")),
+    design: salvage_design(doc.at("design")),
+  }
+
+  for park in doc.at("routes").as_object() else json.no_members {
+    notebook.routes[park.name] = items(park.value).map(route => Text(route.as_text() else ""))
+  }
+
+  notebook
+}
+
+// A flow or a round that the workshop wouldn't allow goes back to what the park began with.
+fn salvage_design(saved: json.Node) -> Design? {
+  if saved.as_object() is none { return none }
+  fresh = Park.your_own.fresh_setup()
+  Design {
+    flow: Flow.of(saved.at("flow").as_int() else 0) else fresh.flow,
+    round: Round.of(saved.at("round").decode<List<Geyser>>() catch _ { [] }) else fresh.round,
+    magma: readable_items<Square>(saved.at("magma")),
+    granite: readable_items<Square>(saved.at("granite")),
+  }
+}
+
+fn items(list: json.Node) -> List<json.Node> { (list.as_list() else json.no_items).list() }
+
+fn readable_items<T: Json + Owned>(list: json.Node) -> List<T> {
+  items(list).filter_map(item => some(item.decode<T>()) catch _ { none })
+}
 
 pub fn Notebook.setup(self, park: Park) -> Setup {
   fresh = park.fresh_setup()

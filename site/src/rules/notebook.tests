@@ -1,3 +1,4 @@
+import ./geyser { order_of }
 import ./ground { Ground }
 import ./helpers { solution, square }
 
@@ -19,3 +20,42 @@ test "a square that was saved with several rocks has one" {
   ground = ground_saved_with([square(0, 0), square(0, 0)], [square(0, 0), square(1, 1)])
   expect ground.magma == [square(0, 0)] and ground.granite == [square(1, 1)]
 }
+
+test "a notebook reads back as it was written" (notebook: Notebook) {
+  expect read(json.encode(notebook)) == notebook
+}
+
+test "whatever stands in place of the design, the stars and the routes are kept" (
+  notebook: Notebook,
+  damage: json.Sample,
+) {
+  text =
+    json.fill(`{"routes": ?, "won": ?, "design": ?}`, notebook.routes, notebook.won, damage.tree())
+
+  found = read(text) else panic("nothing was read")
+  expect found.routes == notebook.routes and found.won == notebook.won
+}
+
+fn design_in(fields: Str) -> Design? { read(`{"design": {` + fields + "}}")?.design }
+
+test "each part of a design that can't be read is lost alone" {
+  rocks = `"magma": [{"column": 15, "row": 0}, {"column": 1, "row": 2}], "granite": 7`
+  mended = Design { flow: 10, round: order_of("ssB"), magma: [square(1, 2)], granite: [] }
+
+  flow = each("0", "21", "-1", "2.5", "null", `"5"`)
+  expect design_in(`"flow": ` + flow + `, "round": ["big"], ` + rocks)
+    == Design { ..mended, round: [:big] }
+
+  round = each("[]", `["big", "huge"]`, json.encode(order_of("BBBBBBB")), "3")
+  expect design_in(`"flow": 20, "round": ` + round + ", " + rocks) == Design { ..mended, flow: 20 }
+}
+
+test "a star or a route that can't be read is lost alone" {
+  text = `{"routes": {"drought": [4, "UU"], "upstaged": 0}, "won": [null, "drought"]}`
+  found = read(text) else panic("nothing was read")
+  expect found.won == ["drought"] and found.design is none
+  expect steps.of_plan(found.setup(:drought).plan) == ["", "UU"]
+  expect found.setup(:upstaged) == Park.upstaged.fresh_setup()
+}
+
+expect read(each("", `{"won": ["drought"`)) is none

@@ -10,7 +10,9 @@ import ../rules/promise { Round }
 import ../rules/stroke { Stroke }
 import ../rules/trial { Setup, Trial }
 
-live saved = storage.slot("notebook", Notebook {}, on.outside_change: forget_edits())
+live saved =
+  storage.slot("notebook", Notebook {}, from_text: notebook.read, on.outside_change: forget_edits())
+
 live last_opened = storage.slot("park", Text(""))
 
 pub var park = Park.from_name(@last_opened.value) else Park.opening_day

@@ -80,3 +80,19 @@ test "the game can be played when nothing can be saved" {
   tab.click("Skip to closing time")
   expect headline(tab) == "Promise kept!"
 }
+
+test "a damaged design costs no stars or channels, even once the notebook is saved again" {
+  tab = open_game()
+  damaged = `{"routes": {"opening_day": ["LLLLUUUUUU"]}, "won": ["opening_day"], `
+    + `"design": {"flow": 0, "round": [], "magma": [], "granite": []}}`
+  tab.store(:local, "notebook", damaged)
+  tab.reload()
+  expect stars(tab) == ["Opening Day"] and pace(tab) == "40 min"
+
+  tab.click(role(:tab, "Your Park"))
+  expect tab.is_visible("The spring gives 10 barrels a minute.")
+  tab.click("Remove a turn")
+  tab.reload()
+  expect stars(tab) == ["Opening Day"] and tab.texts(css(".sign h2")) == ["Pip twice"]
+  expect tab.stored(:local, "notebook.replaced") == damaged
+}
