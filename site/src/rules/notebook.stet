@@ -58,17 +58,34 @@ fn readable_items<T: Json + Owned>(list: json.Node) -> List<T> {
 }
 
 pub fn Notebook.setup(self, park: Park) -> Setup {
-  fresh = park.fresh_setup()
-  routes = @routes.get(park.name) else return fresh
-  if park == :your_own and @design is some(design) {
-    ground = fresh.plan.ground.with_rocks(design.magma, design.granite)
-    return Setup { plan: steps.to_plan(ground, routes), flow: design.flow, round: design.round }
+  // Nothing that's saved can move a spring or a vent, or change a ranger's park but for its routes.
+  spec given = park.fresh_setup()
+  claim result.plan.ground.spring == given.plan.ground.spring
+  claim result.plan.ground.vents == given.plan.ground.vents
+  claim if park != :your_own {
+    result.plan.ground == given.plan.ground
+      and result.flow == park.flow
+      and result.round == given.round
   }
 
+  fresh = park.fresh_setup()
+  if park == :your_own and @design is some(design) {
+    ground = fresh.plan.ground.with_rocks(design.magma, design.granite)
+    plan = steps.to_plan(ground, @routes.get(park.name) else [])
+    return Setup { plan, flow: design.flow, round: design.round }
+  }
+
+  routes = @routes.get(park.name) else return fresh
   Setup { ..fresh, plan: steps.to_plan(fresh.plan.ground, routes) }
 }
 
 pub fn Notebook.record(edit self, park: Park, setup: Setup) {
+  // Saving one park costs no star, and nothing of another park's.
+  claim @won == old @won and if park != :your_own { @design == old @design }
+  claim every other: Park {
+    other == park or @routes.get(other.name) == (old @routes).get(other.name)
+  }
+
   @routes[park.name] = steps.of_plan(setup.plan)
   if park == :your_own {
     (magma, granite) = (setup.plan.ground.magma, setup.plan.ground.granite)
@@ -79,5 +96,11 @@ pub fn Notebook.record(edit self, park: Park, setup: Setup) {
 pub fn Notebook.has_won(self, park: Park) -> Bool { @won.has(park.name) }
 
 pub fn Notebook.record_win(edit self, park: Park) {
+  claim every other: Park {
+    @has_won(other) == (other == park or (old self).has_won(other))
+  }
+
+  claim identical(self, Notebook { ..old self, won: @won })
+
   if not @has_won(park) { @won.push(park.name) }
 }

@@ -1,6 +1,8 @@
 import ./geyser { order_of }
-import ./ground { Ground }
+import ./ground { Ground, Rock }
 import ./helpers { solution, square }
+import ./landscaping
+import ./stroke
 
 const own_ground = Park.your_own.fresh_setup().plan.ground
 
@@ -59,3 +61,47 @@ test "a star or a route that can't be read is lost alone" {
 }
 
 expect read(each("", `{"won": ["drought"`)) is none
+
+type Edit = drag(path: List<Square>) | toggle(Rock, Square) | set_flow(Flow) | set_round(Round)
+
+// Only the player's own park has rocks, a flow and a round that can be changed.
+fn edited(park: Park, setup: Setup, change: Edit) -> Setup {
+  match change {
+    :drag(path) => {
+      plan = setup.plan
+      var spade = stroke.begin(plan, path.first() else plan.ground.spring)
+        else stroke.begin(plan, plan.ground.spring)
+        else panic("the spring was refused")
+      for target in path { spade.drag_to(target) }
+      Setup { ..setup, plan: spade.outcome() }
+    }
+    _ if park != :your_own => setup
+    :toggle(rock, at) => Setup { ..setup, plan: landscaping.toggle_rock(setup.plan, rock, at) }
+    :set_flow(flow) => Setup { ..setup, flow }
+    :set_round(round) => Setup { ..setup, round }
+  }
+}
+
+type Edits = List<(Park, Edit)> where it.size <= 12
+
+test "after any edits, each park is read back from the saved text just as it was left" (
+  edits: Edits,
+) {
+  var notebook = Notebook {}, left = Park.all.map(park => park.fresh_setup())
+  for (chosen, change) in edits {
+    for park in [chosen, Park.your_own] {
+      left[Int(park)] = edited(park, left[Int(park)], change)
+      notebook.record(park, left[Int(park)])
+    }
+
+    notebook = read(json.encode(notebook)) else panic("nothing was read")
+  }
+
+  expect Park.all.map(park => notebook.setup(park)) == left
+}
+
+test "a design is kept even if its routes are lost" {
+  text = `{"routes": 0, "design": {"flow": 3, "round": ["big"], "magma": [], "granite": []}}`
+  setup = read(text)?.setup(:your_own) else panic("nothing was read")
+  expect setup.flow == 3 and setup.round == [:big] and setup.plan.ground.magma.is_empty()
+}

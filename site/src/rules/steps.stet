@@ -11,6 +11,8 @@ table Direction | letter: Str | across: Int | down: Int {
 
 // Each route is dug as far as it legally goes, so no saved text can make a bad plan.
 pub fn to_plan(ground: Ground, routes: [Text]) -> Plan {
+  claim result.ground == ground
+
   var plan = Plan(ground)
   for slot in slots {
     if routes.get(slot) is some(letters) { follow(edit plan, slot, letters) }
