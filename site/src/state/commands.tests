@@ -30,6 +30,17 @@ test "rock stops the keyboard's spade, and leaving the ground keeps what was dug
   expect pip_figures(tab) == ["120 barrels", "16 embers", "38 min"] and tab.is_enabled("Undo")
 }
 
+test "the arrows stop at the ground's edges, and Down fills in what Up has dug" {
+  tab = open_game()
+  tab.focus(cutaway)
+  press_keys(tab, "down")
+  expect tab.texts(css("#whereabouts")) == ["Standing at column 8, depth 7: the spring"]
+  press_keys(tab, "space up up up up up up up")
+  expect tab.texts(css("#whereabouts")) == ["Digging at column 8, depth 1: channel, 0 embers"]
+  press_keys(tab, "down space up")
+  expect tab.texts(css("#whereabouts")) == ["Standing at column 8, depth 1: earth, 0 embers"]
+}
+
 test "Escape or Undo in the middle of a drag drops just that stroke" {
   tab = open_game()
   dig(tab, hasty_path)

@@ -26,6 +26,15 @@ test "a park gets its star only when a kept promise reaches closing time" {
   expect stars(tab) == ["Opening Day"]
 }
 
+test "a day that's in order but too quiet gets no star" {
+  tab = open_game()
+  dig(tab, [(11, 0), (7, 6)])
+  dig(tab, [(7, 6), (5, 6), (5, 0), (3, 0)])
+  dig(tab, [(7, 6), (8, 6), (8, 0), (11, 0)])
+  tab.click("Skip to closing time")
+  expect headline(tab) == "Too quiet" and stars(tab).is_empty() and not tab.is_visible("Next park")
+}
+
 test "channels, stars and the open park outlast a reload" {
   tab = open_game()
   dig(tab, winning_path)

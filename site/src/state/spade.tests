@@ -39,10 +39,10 @@ test "presses that dig nothing get one piece of advice" {
   expect tab.count(css(".toast")) == 1 and tab.has_text(css(".toast"), "Drag from the spring")
 }
 
-test "a third channel is refused" {
+test "a third channel is refused, even if the drag drifts toward one of the others" {
   tab = open_game()
   dig(tab, hasty_path)
-  dig(tab, [(7, 6), (7, 3)])
+  dig(tab, [(7, 6), (7, 3), (6, 2)])
   expect tab.has_text(css(".toast"), "Both channels are dug.")
   expect pip_figures(tab) == ["100 barrels", "12 embers", "40 min"]
 }

@@ -53,6 +53,12 @@ test "a stolen refill is marked in the victim's lane" {
   expect mark(tab, 149.0, 35.0) == "stolen" and mark(tab, 149.0, 80.0) == "."
 }
 
+test "a slip isn't marked before it happens" {
+  tab = chart_of(hasty_path, 366)
+  expect beads(tab, 17, 138.0) == "ssBss............"
+  expect beads(tab, 17, 152.0) == "+++++............"
+}
+
 test "the order is set against the promise, and the first slip is marked" {
   tab = chart_of(hasty_path, 720)
   expect beads(tab, 17, 138.0) == "ssBssssBssssBsssB"
