@@ -108,6 +108,17 @@ pub fn Stroke.drag_to(edit self, target: Square) {
       and (if target == @dug.ground.spring { @dug.routes[slot].is_empty() })
   }
 
+  // From the spring, a step into open ground starts a new route, unless both are finished.
+  spec plan = old @original
+  spec is_open = plan.ground.is_diggable(target) and plan.slot_at(target) is none
+  claim if old @held is none and target.touches(plan.ground.spring) and is_open {
+    if @held is some(slot) {
+      @dug.routes[slot] == [target] and not plan.is_finished(slot)
+    } else {
+      plan.is_finished(0) and plan.is_finished(1)
+    }
+  }
+
   // From the spring, it picks up a finished channel only by heading straight along it.
   claim if old @held is none and @held is some(slot) and @original.is_finished(slot) {
     is_in_line(@original.ground.spring, @original.routes[slot][0], target)
