@@ -10,38 +10,67 @@ It's a web page, written in Stet, whose pages are experimental. It has only been
 
 ## How to play
 
-- **Drag from the spring to a geyser** to dig a channel, and backward to fill it in. For a detour, drag away from the middle of a channel and rejoin it nearer the geyser. The arrow keys and Space dig too.
+- **Drag from the spring to a geyser** to dig a channel, and backward to fill it in. For a detour, drag away from the middle of a channel and rejoin it nearer the geyser. The arrow keys and Space dig too. A finished channel changes only if you press on it, or drag from the spring straight along its first square.
 - **Watch the day,** which starts again after each change. You can pause it, hurry it, or slide to any minute.
 - **Read the strip chart.** It has each geyser's water and heat, and under those the order that the visitors saw, above the order that they were promised.
 
-Your channels and stars are saved in the browser. "How to play" lists the shortcuts.
+Your channels and stars are saved in the browser. If part of what's saved can't be read, only that part is lost, and your own park's flow or promise goes back to what it began with. Text that isn't JSON at all starts a fresh game. "How to play" lists the shortcuts.
 
 ## The rules
 
 - Each square of a channel holds 10 barrels. The spring's flow is split between the channels, with an odd barrel going to Old Thunder. What one has no room for goes to the other, and the rest overflows.
-- A square has up to three embers, by its distance from the nearest magma. Once it's flooded, each ember gives enough heat each minute to warm 20 barrels by one degree. Water comes in at 20 °C.
+- A square has three embers if the nearest magma is beside it, two if that's at its corner, and one if it's up to a knight's move away. Once it's flooded, each ember gives enough heat each minute to warm 20 barrels by one degree. Water comes in at 20 °C.
 - A channel that's full and at 100 °C erupts in the next minute, and is emptied. In a tie Pip goes first, and Old Thunder a minute later.
 - The geyser that erupted then takes the whole spring, until it's full or its neighbor erupts. It never takes water that's already in its neighbor's channel.
 - The day runs from 6:00 to 18:00, and the first three hours are a warm-up. The eruptions from 9:00 to 18:00 inclusive have to follow the promised round, starting from any point in it, for at least three rounds' worth.
+- A park gets its star when a kept promise reaches 18:00.
+- No rock is on the spring, on a vent or on another rock. One that was saved on the spring or a vent is left out, and magma that was saved on granite takes its place.
 
 ## What's proved
 
-For any channels and any flow:
+These hold for any ground, channels, flow and promise.
 
-- The water that has entered equals what's stored, erupted and overflowed, in whole barrels, and grows by the spring's flow each minute. No channel holds less than nothing or more than its length allows.
+**The day** (basin, channel, day and trial, in site/src/rules)
+
+- It starts dry, with the park's own flow. Each geyser has the channel that ends at its vent, with each square's embers as the rules give them.
+- Every minute follows from the one before by the rules above: the split and its odd barrel, the heat, the tie and the theft. Those rules allow just one next minute.
+- The water that has entered is the flow times the minutes since dawn, and equals what's stored, erupted and overflowed, in whole barrels. No channel holds less than nothing or more than its length allows.
 - Water leaves a channel only by erupting. None overflows in a minute that leaves a channel short, unless that channel has just erupted.
-- A geyser fires only if its channel was full and at 100 °C the minute before, and one does fire whenever that's so. All of its water is then counted as erupted.
-- While it refills, its neighbor gets only what it has no room for.
-- A promise is judged kept exactly when the day's eruptions from 9:00 on follow the round and there are enough of them. So it's never kept if a promised geyser stays quiet. The eruption that's blamed is the first that fits no way of counting.
-- Every channel runs unbroken from the spring, stops at any vent, and avoids rock, itself and the other channel, whatever was dragged or saved.
+- A geyser fires only if its channel was full and at 100 °C the minute before, and all of its water is then counted as erupted. One that's ready fires in the next minute, or in the one after if it lost a tie.
+- A geyser becomes the thief only by erupting. A refill counts as stolen just when the thief's neighbor has room and is about to get nothing.
+
+**The verdict** (promise, trial and report)
+
+- The park's promise is judged kept exactly when the day's eruptions from 9:00 on follow the round and there are enough of them. So it's never kept if a promised geyser stays quiet.
+- The chart's "Seen" row is given those same eruptions, in order and with their own times, and its "Promised" row is given the round, repeated. The two are equal just when the promise is kept, and first differ at the eruption that's blamed.
+- That eruption is the first that fits no way of counting. It's never blamed before it has happened, and the ranger's sentence about it has its time, its geyser, and the other as the one that was due.
+- The ranger is pleased just when it's 18:00 and the promise was kept.
+
+**Digging** (ground, plan and stroke)
+
+- Every channel runs unbroken from the spring, stops at any vent, and avoids rock, itself and the other channel, whatever was dragged or saved. A square is refused only if it would break that rule.
+- A stroke changes one channel at most, and a finished one only if you pressed on it or headed straight along it from the spring. Pressing on a channel and letting go changes nothing.
+- The spade follows the pointer to the next square, or back along its channel. A detour that rejoins the old course keeps as much of it as can still be dug.
+- No square is two things at once. A new rock cuts short the channel that it's put on, just before that square, and leaves the other alone.
+
+**Saving** (steps and notebook)
+
+- On the same ground, the steps that are saved for the channels read back as the same channels.
+- Nothing that's saved can move a spring or a vent, or change the rocks, flow or promise of a ranger's park.
+- Recording a park's channels costs no star, and nothing of another park's. Recording a star adds just that star.
+
+The proofs stop at site/src/rules. They don't cover which values the page hands to the rules, or how it draws their answers. They're about calls that return, and only the ranger's report and writing out the steps are also proved never to panic. Elsewhere, any index or sum that isn't proved safe is checked at run time.
 
 ## What's only tested
 
-- Working out the embers from the map, and giving each geyser the right channel.
-- That a day is those minutes in a row, with the right heat and the even split. It's compared with a plain model on generated channels.
-- That each park can be solved.
-- Dragging, touch, the keyboard, undo, saving, and two tabs at once.
-- What the page shows: its figures, the ranger's words, the stars, and sampled pixels of the cutaway and the chart.
+- Reading each park's map and promise, and that each park can be solved.
+- Which squares a quick drag digs when the pointer skips some, and which loose route a new one replaces.
+- Writing and reading the saved JSON, and rescuing what's left of a damaged one. Generated edits to every park are saved and read back.
+- That a star is given only for a kept promise at 18:00.
+- Dragging, touch, the keyboard, undo, the workshop's controls, and two tabs at once.
+- What the page shows: its figures, including "pace alone" and the clock, the ranger's advice and other words, and sampled pixels of the cutaway and the chart.
+
+A day is also compared with a plain model on generated channels, in case the claims and the code share a mistake.
 
 The sound is only tested to play without an error. Nobody has listened to it.
 
