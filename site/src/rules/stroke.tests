@@ -61,3 +61,11 @@ test "a third channel that drifts sideways doesn't pick up a finished one" {
   drift = each(square(8, 5), square(8, 4), square(6, 2), square(11, 5))
   expect after(both, [spring, square(7, 5), drift]) == both
 }
+
+test "a third channel that wanders back to the spring's row doesn't pick up a finished one" {
+  expect after(both, [spring, square(7, 5), square(7, 4), square(12, 4), square(12, 6)]) == both
+}
+
+test "a slanting drag from the spring leaves a loose route alone, if there's room for another" {
+  expect after(["LLLLUUU"], [spring, square(6, 5)]) == ["LLLLUUU", "UL"]
+}
