@@ -9,6 +9,8 @@ pub type Stroke {
   pub readonly held: Slot? = none,
   // What the route had from the place where it was picked up. Coming back to this rejoins it.
   pub readonly tail: List<Square> = [],
+  // Where the pointer was last seen. The spade may not have been able to follow it there.
+  pointer: Square,
   // The plan as it was before the press.
   original: ProofOnly<Plan>,
 }
@@ -29,6 +31,7 @@ pub fn begin(plan: Plan, square: Square) -> Stroke? {
   spec is_on_plan = square == plan.ground.spring or plan.slot_at(square) is not none
   claim (result is not none) == (is_on_plan or plan.can_dig(0, square) or plan.can_dig(1, square))
   claim if result is some(stroke) { stroke.original == plan and stroke.spade() == square }
+  claim if result is some(stroke) { stroke.pointer == square }
 
   // A press picks up the route that it's on, and no other finished one.
   claim every slot: Slot {
@@ -37,7 +40,7 @@ pub fn begin(plan: Plan, square: Square) -> Stroke? {
     }
   }
 
-  var stroke = Stroke { dug: plan, original: proof_only(plan) }
+  var stroke = Stroke { dug: plan, pointer: square, original: proof_only(plan) }
   if square == plan.ground.spring { return stroke }
 
   if plan.slot_at(square) is some(slot) {
@@ -97,7 +100,7 @@ pub fn Stroke.outcome(self) -> Plan {
 // the way. A quick pointer skips squares, so the target may be anywhere.
 pub fn Stroke.drag_to(edit self, target: Square) {
   claim terminates
-  claim @original == old @original
+  claim @original == old @original and @pointer == target
   claim if old @held is not none { @held == old @held }
 
   // It follows the pointer to the next square, or back to any that the route has passed.
@@ -119,12 +122,18 @@ pub fn Stroke.drag_to(edit self, target: Square) {
     }
   }
 
-  // From the spring, it picks up a finished channel only by heading straight along it.
-  claim if old @held is none and @held is some(slot) and @original.is_finished(slot) {
-    is_in_line(@original.ground.spring, @original.routes[slot][0], target)
+  // From the spring, it takes the route that the pointer sets off straight along. It takes no
+  // other, but to make room for a new one.
+  claim every slot: Slot {
+    if old @held is none and plan.routes[slot].first() is some(first) {
+      spring = plan.ground.spring
+      sets_off_along_it = old @pointer == spring and is_in_line(spring, first, target)
+      if sets_off_along_it { @held == slot } else { @held != slot or is_least_loss(plan, slot) }
+    }
   }
 
   if @held is none { @leave_spring(target) }
+  @pointer = target
   slot = @held else return
 
   if target == @dug.ground.spring {
@@ -147,6 +156,12 @@ pub fn Stroke.drag_to(edit self, target: Square) {
 spec fn is_in_line(from: Square, next: Square, target: Square) -> Bool {
   next.column - from.column == (target.column - from.column).clamp(-1, 1)
     and next.row - from.row == (target.row - from.row).clamp(-1, 1)
+}
+
+// The route leads nowhere, and the other one is finished or is at least as long.
+spec fn is_least_loss(plan: Plan, slot: Slot) -> Bool {
+  not plan.is_finished(slot)
+    and (plan.is_finished(1 - slot) or plan.routes[slot].size <= plan.routes[1 - slot].size)
 }
 
 fn Stroke.dig_toward(edit self, slot: Slot, target: Square) -> Bool {
