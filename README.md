@@ -10,7 +10,7 @@ It's a web page, written in Stet, whose pages are experimental. It has only been
 
 ## How to play
 
-- **Drag from the spring to a geyser** to dig a channel, and backward to fill it in. For a detour, drag away from the middle of a channel and rejoin it nearer the geyser. The arrow keys and Space dig too. A finished channel changes only if you press on it, or drag from the spring straight along its first square.
+- **Drag from the spring to a geyser** to dig a channel, and backward to fill it in. For a detour, drag away from the middle of a channel and rejoin it nearer the geyser. The arrow keys and Space dig too. A finished channel changes only if you press on it, or set off from the spring straight along its first square. There's room for two channels, so a third takes the place of the shorter one that leads nowhere.
 - **Watch the day,** which starts again after each change. You can pause it, hurry it, or slide to any minute.
 - **Read the strip chart.** It has each geyser's water and heat, and under those the order that the visitors saw, above the order that they were promised.
 
@@ -49,7 +49,7 @@ These hold for any ground, channels, flow and promise.
 **Digging** (ground, plan and stroke)
 
 - Every channel runs unbroken from the spring, stops at any vent, and avoids rock, itself and the other channel, whatever was dragged or saved. A square is refused only if it would break that rule.
-- A stroke changes one channel at most, and a finished one only if you pressed on it or headed straight along it from the spring. Pressing on a channel and letting go changes nothing.
+- A stroke changes one channel at most, and a finished one only if you pressed on it or set off straight along it from the spring. A drag from the spring takes no other channel, except the shortest unfinished one if there's no room for a new one. Pressing on a channel and letting go changes nothing.
 - The spade follows the pointer to the next square, or back along its channel. A detour that rejoins the old course keeps as much of it as can still be dug.
 - No square is two things at once. A new rock cuts short the channel that it's put on, just before that square, and leaves the other alone.
 
@@ -64,7 +64,7 @@ The proofs stop at site/src/rules. They don't cover which values the page hands 
 ## What's only tested
 
 - Reading each park's map and promise, and that each park can be solved.
-- Which squares a quick drag digs when the pointer skips some, and which loose route a new one replaces.
+- Which squares a quick drag digs when the pointer skips some.
 - Writing and reading the saved JSON, and rescuing what's left of a damaged one. Generated edits to every park are saved and read back.
 - That a star is given only for a kept promise at 18:00.
 - Dragging, touch, the keyboard, undo, the workshop's controls, and two tabs at once.

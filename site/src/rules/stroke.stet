@@ -184,10 +184,12 @@ fn Stroke.leave_spring(edit self, target: Square) {
   proved require @held is none
 
   ways = steps_toward(@spade(), target)
+
+  // A drag that slants, or has wandered round to that side, mustn't tear up a route.
+  sets_off_straight = @pointer == @dug.ground.spring and ways.size == 1
   for square in ways {
-    if slots.first_where(it => @dug.routes[it].first() == square) is some(slot) {
-      // A drag that only drifts to its side mustn't tear up a finished channel.
-      if @dug.is_finished(slot) and ways.size > 1 { continue }
+    if sets_off_straight
+        and slots.first_where(it => @dug.routes[it].first() == square) is some(slot) {
       @pick_up(slot, square)
       return
     }

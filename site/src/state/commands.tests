@@ -41,6 +41,14 @@ test "the arrows stop at the ground's edges, and Down fills in what Up has dug" 
   expect tab.texts(css("#whereabouts")) == ["Standing at column 8, depth 1: earth, 0 embers"]
 }
 
+test "after a step from the spring is refused, the arrows can still pick up a channel" {
+  tab = open_game()
+  dig(tab, hasty_path)
+  point_at(tab, (7, 6))
+  press_keys(tab, "space up right")
+  expect tab.texts(css("#whereabouts")) == ["Digging at column 9, depth 7: channel, 0 embers"]
+}
+
 test "Escape or Undo in the middle of a drag drops just that stroke" {
   tab = open_game()
   dig(tab, hasty_path)

@@ -57,6 +57,8 @@ pub fn press_key(event: KeyEvent) {
 }
 
 fn walk_to(square: Square) {
+  // A key's step sets off from the spade, even if the one before it was refused.
+  if game.digging?.spade() is some(here) { game.continue_stroke(here) }
   game.continue_stroke(square)
   @cursor = game.digging?.spade() else square
 }
