@@ -72,3 +72,21 @@ test "a second finger is ignored, and a touch that's interrupted digs nothing" {
   tab.finger_up()
   expect pip_figures(tab) == ["100 barrels", "7 embers", "65 min"]
 }
+
+test "a swipe that starts in the sky leaves the channel under it alone" {
+  tab = open_game()
+  dig(tab, [(11, -3), (10, 1)])
+  expect tab.texts(css(".geyser.for-big dd")) == ["100 barrels", "3 embers", "139 min"]
+  expect tab.has_text(css(".toast"), "Drag from the spring")
+}
+
+test "a press in the sky puts no rock on the channel under it" {
+  tab = open_game()
+  tab.click("Your Park")
+  dig(tab, [(7, 6), (5, 6), (5, 0), (4, 0)])
+  tab.click("Granite")
+  dig(tab, [(5, -1)])
+  expect pip_figures(tab) == ["90 barrels", "0 embers", "too cold"]
+  dig(tab, [(5, 0)])
+  expect pip_figures(tab).is_empty()
+}
