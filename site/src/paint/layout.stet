@@ -21,6 +21,9 @@ pub fn center(square: Square) -> Point {
   Point((F64(square.column) + 0.5) * square_size, surface + (F64(square.row) + 0.5) * square_size)
 }
 
+// The square that a press lands on.
+pub fn square_at(point: Point) -> Square? { nearest_square(point) }
+
 pub fn nearest_square(point: Point) -> Square {
   Square {
     column: (point.x / square_size).floor().to_int_clamped(0, columns - 1),

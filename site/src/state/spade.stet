@@ -19,12 +19,14 @@ pub fn press(event: PointerEvent) {
   if event.button != 0 or (@owner is not none and @owner != event.id) { return }
   game.finish_stroke()
   @owner = event.id
-  lower(square_under(event))
+  if layout.square_at(point_under(event)) is some(square) { lower(square) }
 }
 
 pub fn move(event: PointerEvent) {
-  if not event.touch { @cursor = square_under(event) }
-  if @owner == event.id { game.continue_stroke(square_under(event)) }
+  if not event.touch { @cursor = layout.square_at(point_under(event)) }
+  if @owner == event.id {
+    game.continue_stroke(layout.nearest_square(point_under(event)))
+  }
 }
 
 pub fn release(event: PointerEvent) {
@@ -75,9 +77,9 @@ pub fn put_away() {
   game.finish_stroke()
 }
 
-fn square_under(event: PointerEvent) -> Square {
+fn point_under(event: PointerEvent) -> Point {
   scale = layout.width / event.width
-  layout.nearest_square(Point(event.x * scale, event.y * scale))
+  Point(event.x * scale, event.y * scale)
 }
 
 fn lower(square: Square) {
