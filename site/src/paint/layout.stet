@@ -21,9 +21,12 @@ pub fn center(square: Square) -> Point {
   Point((F64(square.column) + 0.5) * square_size, surface + (F64(square.row) + 0.5) * square_size)
 }
 
-// The square that a press lands on.
-pub fn square_at(point: Point) -> Square? { nearest_square(point) }
+// The square that a press lands on. The sky has none.
+pub fn square_at(point: Point) -> Square? {
+  if point.y < surface { none } else { nearest_square(point) }
+}
 
+// A drag that's under way may run off the ground, and goes on along its edge.
 pub fn nearest_square(point: Point) -> Square {
   Square {
     column: (point.x / square_size).floor().to_int_clamped(0, columns - 1),

@@ -19,7 +19,11 @@ pub fn press(event: PointerEvent) {
   if event.button != 0 or (@owner is not none and @owner != event.id) { return }
   game.finish_stroke()
   @owner = event.id
-  if layout.square_at(point_under(event)) is some(square) { lower(square) }
+  if layout.square_at(point_under(event)) is some(square) {
+    lower(square)
+  } else if @rock_in_hand is none {
+    advise()
+  }
 }
 
 pub fn move(event: PointerEvent) {
