@@ -74,6 +74,20 @@ test "digging in another tab ends a stroke here, so that it can't erase that wor
   expect pace(first) == "65 min" and pace(second) == "65 min" and first.is_disabled("Undo")
 }
 
+test "a star that's won in another tab costs no stroke here, and nothing that can be undone" {
+  set_time_limit(120s)
+  (first, second) = (open_game(), open_game())
+  dig(first, winning_path)
+  second.click(role(:tab, "Three Cheers"))
+  dig(second, [(6, 6), (5, 6), (5, 4)])
+  hold(second, [(5, 4), (5, 0)])
+  first.click("Skip to closing time")
+  second.pointer_up()
+  expect pace(second) == "31 min" and stars(second) == ["Opening Day"]
+  second.click("Undo")
+  expect pace(second) == "no channel" and second.is_enabled("Undo")
+}
+
 test "a saved route that runs through magma is cut short" {
   tab = open_game()
   tab.store(:local, "notebook", `{"routes": {"opening_day": ["LLLLUUUUUU"]}}`)
