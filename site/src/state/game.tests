@@ -1,7 +1,9 @@
+import json
 import test_tabs { BrowserTab, css, role }
 import ../helpers {
   clock, dig, go_to_minute, hasty_path, headline, hold, open_game, pip_figures, winning_path,
 }
+import ../rules/notebook { Design }
 
 with test_tabs
 
@@ -86,6 +88,33 @@ test "a star that's won in another tab costs no stroke here, and nothing that ca
   expect pace(second) == "31 min" and stars(second) == ["Opening Day"]
   second.click("Undo")
   expect pace(second) == "no channel" and second.is_enabled("Undo")
+}
+
+// Each kind of thing that another tab can save.
+fn saves(known: Notebook) -> List<Notebook> {
+  var starred = copy known, dug_here = copy known, dug_there = copy known
+  starred.record_win(:your_own)
+  dug_here.routes["your_own"] = ["U"]
+  dug_there.routes["drought"] = ["U"]
+  design = known.design.map(it => Design { ..it, flow: 3 })
+  [starred, dug_here, dug_there, Notebook { ..known, design }, Notebook {}]
+}
+
+test "a stroke and Undo outlast another tab's save just when it leaves the open park as it was" {
+  set_time_limit(180s)
+  tab = open_game()
+  tab.click(role(:tab, "Your Park"))
+  dig(tab, [(7, 6), (4, 6)])
+  hold(tab, [(4, 6), (4, 0)])
+
+  before = notebook.read(tab.stored(:local, "notebook") else "") else panic("nothing was saved")
+  after = saves(before)[each(0..5)]
+  tab.store(:local, "notebook", json.encode(after))
+  is_untouched = after.setup(:your_own) == before.setup(:your_own)
+  expect tab.is_enabled("Undo") == is_untouched
+
+  tab.pointer_up()
+  expect pace(tab) == if is_untouched { "126 min" } else { "no channel" }
 }
 
 test "a saved route that runs through magma is cut short" {
