@@ -14,7 +14,7 @@ It's a web page, written in Stet, whose pages are experimental. It has only been
 - **Watch the day,** which starts again after each change. You can pause it, hurry it, or slide to any minute.
 - **Read the strip chart.** It has each geyser's water and heat, and under those the order that the visitors saw, above the order that they were promised.
 
-Your channels and stars are saved in the browser. If part of what's saved can't be read, only that part is lost, and your own park's flow or promise goes back to what it began with. Text that isn't JSON at all starts a fresh game. "How to play" lists the shortcuts.
+Your channels and stars are saved in the browser. Undo goes back to when you opened the park, or to when another tab last changed it. If part of what's saved can't be read, only that part is lost, and your own park's flow or promise goes back to what it began with. Text that isn't JSON at all starts a fresh game. "How to play" lists the shortcuts.
 
 ## The rules
 

@@ -11,7 +11,7 @@ import ../rules/stroke { Stroke }
 import ../rules/trial { Setup, Trial }
 
 live saved =
-  storage.slot("notebook", Notebook {}, from_text: notebook.read, on.outside_change: forget_edits())
+  storage.slot("notebook", Notebook {}, from_text: notebook.read, on.outside_change: catch_up())
 
 live last_opened = storage.slot("park", Text(""))
 
@@ -20,6 +20,9 @@ pub var history = History<Setup>.new()
 pub var digging: Stroke? = none
 
 live settled = @saved.value.setup(@park)
+
+// The open park as this tab last left it, which the stroke and the history build on.
+var as_left = copy @settled
 
 // What the page shows, which includes the stroke that's under way.
 pub live setup = Setup { ..@settled, plan: @digging?.outcome() else @settled.plan }
@@ -30,14 +33,20 @@ pub fn has_won(which: Park) -> Bool { @saved.value.has_won(which) }
 
 pub fn open(chosen: Park) {
   if chosen == @park { return }
-  forget_edits()
   @park = chosen
+  forget_edits()
   @last_opened.set(chosen.name)
+}
+
+// If another tab has changed the open park, a stroke or an Undo here would erase that work.
+fn catch_up() {
+  if @settled != @as_left { forget_edits() }
 }
 
 fn forget_edits() {
   cancel_stroke()
   @history.clear()
+  @as_left = @settled
 }
 
 // The clock calls this at closing time.
@@ -94,4 +103,5 @@ pub fn step_forward() {
 fn save(changed: Setup) {
   here = @park
   @saved.change(it => it.record(here, changed))
+  @as_left = @settled
 }
