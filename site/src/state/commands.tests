@@ -23,6 +23,15 @@ test "skipping to closing time with the spade still down keeps the channel and w
   expect tab.is_visible("Promise kept!") and tab.count(css(".won")) == 1
 }
 
+test "the browser asks before a reload loses a channel whose spade is still down" {
+  tab = open_game()
+  tab.focus(cutaway)
+  press_keys(tab, "space left left up up up left left up up up")
+  expect pip_figures(tab) == ["100 barrels", "7 embers", "65 min"]
+  tab.reload()
+  expect tab.browser_messages() == ["Leave site?"]
+}
+
 test "rock stops the keyboard's spade, and leaving the ground keeps what was dug" {
   tab = open_game()
   tab.focus(cutaway)

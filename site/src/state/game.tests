@@ -133,6 +133,15 @@ test "the game can be played when nothing can be saved" {
   expect headline(tab) == "Promise kept!"
 }
 
+test "the browser asks before a reload loses what couldn't be saved, and not once it's saved" {
+  tab = open_game()
+  is_full = each(true, false)
+  tab.set_storage_full(is_full)
+  dig(tab, winning_path)
+  tab.reload()
+  expect tab.browser_messages().size == if is_full { 1 } else { 0 }
+}
+
 test "a damaged design costs no stars or channels, even once the notebook is saved again" {
   tab = open_game()
   damaged = `{"routes": {"opening_day": ["LLLLUUUUUU"]}, "won": ["opening_day"], `
