@@ -10,11 +10,13 @@ It's a web page, written in Stet, whose pages are experimental. It has only been
 
 ## How to play
 
-- **Drag from the spring to a geyser** to dig a channel, and backward to fill it in. For a detour, drag away from the middle of a channel and rejoin it nearer the geyser. The arrow keys and Space dig too. A finished channel changes only if you press on it, or set off from the spring straight along its first square. There's room for two channels, so a third takes the place of the shorter one that leads nowhere.
+- **Drag from the spring to a geyser** to dig a channel, and backward to fill it in. For a detour, drag away from the middle of a channel and rejoin it nearer the geyser. The arrow keys and Space dig too, and "How to play" lists the shortcuts. A finished channel changes only if you press on it, or set off from the spring straight along its first square. There's room for two channels, so a third takes the place of the shorter one that leads nowhere.
 - **Watch the day,** which starts again after each change. You can pause it, hurry it, or slide to any minute.
 - **Read the strip chart.** It has each geyser's water and heat, and under those the order that the visitors saw, above the order that they were promised.
 
-Your channels and stars are saved in the browser. Undo goes back to when you opened the park, or to when another tab last changed it. If part of what's saved can't be read, only that part is lost, and your own park's flow or promise goes back to what it began with. Text that isn't JSON at all starts a fresh game. "How to play" lists the shortcuts.
+Your channels and stars are saved in the browser, each stroke as it ends. The browser asks before you leave in the middle of one, or after a save has failed. Undo goes back to when you opened the park, or to when another tab last changed it.
+
+If part of what's saved can't be read, only that part is lost, and your own park's flow or promise goes back to what it began with. Text that isn't JSON at all starts a fresh game.
 
 ## The rules
 

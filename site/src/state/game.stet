@@ -1,4 +1,5 @@
 // The park that's open, and what has been dug there.
+import router
 import storage
 import extra/undo { History }
 import ../rules/basin { Flow }
@@ -28,6 +29,13 @@ var as_left = copy @settled
 pub live setup = Setup { ..@settled, plan: @digging?.outcome() else @settled.plan }
 pub live trial = Trial(@setup)
 pub live is_fresh = @setup == @park.fresh_setup()
+
+// A stroke isn't saved until it ends, since a detour that's half dug has no vent.
+task guard_unsaved_work {
+  run while @setup != @settled or @saved.has_failed
+
+  await router.ask_before_leaving("Leave without saving your channels?")
+}
 
 pub fn has_won(which: Park) -> Bool { @saved.value.has_won(which) }
 
