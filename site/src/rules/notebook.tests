@@ -60,6 +60,17 @@ test "a star or a route that can't be read is lost alone" {
   expect found.setup(:upstaged) == Park.upstaged.fresh_setup()
 }
 
+test "a name that was saved twice costs no star" {
+  text = `{"routes": {"drought": ["U"], "drought": ["L"]}, "won": ["drought"]}`
+  found = read(text) else panic("nothing was read")
+  expect found.won == ["drought"] and found.routes.get("drought") == ["L"]
+}
+
+test "the first park still has the ranger's channel if its routes can't be read" {
+  setup = read(`{"routes": {"opening_day": 0}}`)?.setup(:opening_day)
+  expect setup == Park.opening_day.fresh_setup()
+}
+
 expect read(each("", `{"won": ["drought"`)) is none
 
 type Edit = drag(path: List<Square>) | toggle(Rock, Square) | set_flow(Flow) | set_round(Round)
