@@ -38,6 +38,29 @@ test "whatever stands in place of the design, the stars and the routes are kept"
   expect found.routes == notebook.routes and found.won == notebook.won
 }
 
+test "a park whose routes are damaged is as new, and nothing else is lost" (
+  notebook: Notebook,
+  park: Park,
+  damage: json.Sample,
+) {
+  sample = json.fill("?", damage.tree())
+  damaged = each(sample, `{"twice": 1, "twice": ` + sample + "}")
+  if damaged.starts_with("[") { return }
+
+  var intact = copy notebook
+  intact.routes.retain((name, _) => name != park.name)
+  routes = intact.routes.map((name, saved) => "{json.encode(name)}: {json.encode(saved)}")
+  text = `{"routes": {`
+    + (routes + ["\"{park.name}\": {damaged}"]).join(", ")
+    + "}, "
+    + `"won": `
+    + json.encode(intact.won)
+    + `, "design": `
+    + json.encode(intact.design)
+    + "}"
+  expect read(text) == intact
+}
+
 fn design_in(fields: Str) -> Design? { read(`{"design": {` + fields + "}}")?.design }
 
 test "each part of a design that can't be read is lost alone" {
