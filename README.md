@@ -16,7 +16,7 @@ It's a web page, written in Stet, whose pages are experimental. It has only been
 
 Your channels and stars are saved in the browser, each stroke as it ends. The browser asks before you leave in the middle of one, or after a save has failed. Undo goes back to when you opened the park, or to when another tab last changed it.
 
-If part of what's saved can't be read, only that part is lost, and your own park's flow or promise goes back to what it began with. Text that isn't JSON at all starts a fresh game.
+If part of what's saved can't be read, only that part is lost, and your own park's flow or promise goes back to what it began with. Text that isn't JSON at all starts a fresh game, and is kept in the browser's storage as "notebook.unread".
 
 ## The rules
 

@@ -26,13 +26,15 @@ pub Notebook is Json
 pub fn read(text: Str) -> Notebook? {
   if json.try_decode<Notebook>(text) is some(whole) { return whole }
 
-  doc = json.parse(text) catch _ { return none }
+  lenient = json.Options { allow_duplicates: true, keep_deeper_raw: true }
+  doc = json.parse_with(text, lenient) catch _ { return none }
   var notebook = Notebook {
     won: readable_items<Text>(doc.at("won")),
     design: salvage_design(doc.at("design")),
   }
 
   for park in doc.at("routes").as_object() else json.no_members {
+    if park.value.as_list() is none { continue }
     notebook.routes[park.name] = items(park.value).map(route => Text(route.as_text() else ""))
   }
 
