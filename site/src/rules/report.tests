@@ -1,5 +1,6 @@
 import ./geyser { order_of }
 import ./helpers { setup_with }
+import ./trial { Setup }
 
 fn words(pip_route: Str, now: Minute) -> Text {
   said = Report(Trial(setup_with(:opening_day, [pip_route, "RRURUUUURU"])), now)
@@ -43,4 +44,11 @@ test "a geyser that erupts too seldom falls short, though nothing was out of tur
   expect standing(Trial(setup), 719) == :in_order_so_far
   expect Report(Trial(setup), 720).detail
     == "The visitors saw 4 eruptions, and it takes 6. Pass more embers."
+}
+
+test "the ranger doesn't ask for more embers when it's the water that falls short" {
+  // At a barrel a minute, 110 barrels can't come six times in nine hours, however hot they get.
+  setup = Setup { ..setup_with(:your_own, ["LLLLUUUUUUR"]), flow: 1, round: order_of("ss") }
+  expect Report(Trial(setup), 720).detail
+    == "The visitors saw 5 eruptions, and it takes 6. Shorter channels would fill sooner."
 }

@@ -45,3 +45,15 @@ test "magma can't be carried into the ranger's parks" {
   dig(tab, winning_path)
   expect pip_figures(tab) == ["100 barrels", "7 embers", "65 min"] and not tab.is_visible("Magma")
 }
+
+test "a boiling channel that can't fill in a day is called too long, and not too cold" {
+  tab = open_own_park()
+  (east, west) = ("R".repeat(14), "L".repeat(14))
+  route = "LLLLLLLU{east}U{west}U{east}U{west}URRRRU"
+  design = `{"flow": 1, "round": ["small"], "magma": [{"column": 8, "row": 6}], "granite": []}`
+  routes = `{"your_own": ["` + route + `"]}`
+  tab.store(:local, "notebook", `{"routes": ` + routes + `, "design": ` + design + "}")
+  tab.click("Skip to closing time")
+  expect tab.texts(css(".meters span")) == ["720 in it", "100 °C"]
+  expect pip_figures(tab) == ["730 barrels", "13 embers", "too long"]
+}
