@@ -1,3 +1,4 @@
+import ./basin { Flow }
 import ./geyser { order_of }
 import ./helpers { setup_with }
 import ./trial { Setup }
@@ -51,4 +52,24 @@ test "the ranger doesn't ask for more embers when it's the water that falls shor
   setup = Setup { ..setup_with(:your_own, ["LLLLUUUUUUR"]), flow: 1, round: order_of("ss") }
   expect Report(Trial(setup), 720).detail
     == "The visitors saw 5 eruptions, and it takes 6. Shorter channels would fill sooner."
+}
+
+type Turns = Int where 1 <= it <= 6
+
+test "a quiet day is put down to the water if it's scarce, and to the heat if it's plentiful" (
+  flow: Flow,
+  turns: Turns,
+) {
+  route = each("LLLUUUUUU", "LLLLUUUUUUR", "LLLLLLLURRRRRRULLLUUUU", "LLLLLLLURRRRRRRRRULLLLLUUUU")
+  round: Round = List.filled(turns, Geyser.small)
+  said = Report(Trial(Setup { ..setup_with(:your_own, [route]), flow, round }), 720)
+  if said.headline != "Too quiet" { return }
+
+  (holds, given) = (10 * route.size, 540 * flow)
+  needed = 3 * turns * holds
+  if needed > given + holds {
+    expect said.detail.ends_with("Shorter channels would fill sooner.")
+  }
+
+  if 2 * needed <= given { expect said.detail.ends_with("Pass more embers.") }
 }
