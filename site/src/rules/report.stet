@@ -79,7 +79,13 @@ fn invitation(geyser: Geyser) -> Text {
 
 fn shortfall(trial: Trial) -> Text {
   seen = trial.seen.size.with_noun("eruption", "eruptions")
-  "The visitors saw {seen}, and it takes {trial.promised.size}. Pass more embers."
+  remedy = if trial.is_short_of_water {
+    "Shorter channels would fill sooner."
+  } else {
+    "Pass more embers."
+  }
+
+  "The visitors saw {seen}, and it takes {trial.promised.size}. {remedy}"
 }
 
 fn blame(trial: Trial, position: Size) -> Text {

@@ -4,7 +4,7 @@ import ./channel { Embers }
 import ./day { Day, Eruption, Minute, warm_up_minutes }
 import ./geyser { Geyser }
 import ./plan { Plan }
-import ./promise { Round, Verdict }
+import ./promise { Round, Verdict, rounds_needed }
 
 // Everything that decides how a day goes. Nothing is left to chance.
 pub data Setup { plan: Plan, flow: Flow, round: Round }
@@ -16,6 +16,8 @@ pub type Trial {
   // The eruptions that the visitors see, and what was promised in place of each.
   pub readonly seen: List<Eruption>,
   pub readonly promised: List<Geyser>,
+  // The day was too quiet, and no number of embers would mend that.
+  pub readonly is_short_of_water: Bool,
 }
   claim @verdict == promise.judge(@round, @day.order_after_warm_up())
   claim @day.is_logged_by(@seen, 180)
@@ -35,14 +37,25 @@ pub fn Trial.new(setup: Setup) -> Trial {
   plan = setup.plan
   whole_day = Day(Basin(setup.flow, plan.embers_along(:small), plan.embers_along(:big)))
   order = whole_day.order_after_warm_up()
+  verdict = promise.judge(setup.round, order)
   Trial {
     round: setup.round,
-    verdict: promise.judge(setup.round, order),
+    verdict,
+    is_short_of_water: verdict == :too_few and is_too_quiet_at_hottest(setup),
     seen: whole_day.eruptions(from: warm_up_minutes),
     promised: promise.promised(setup.round, order),
     day: whole_day,
   }
 }
+
+fn is_too_quiet_at_hottest(setup: Setup) -> Bool {
+  var small = setup.plan.embers_along(:small), big = setup.plan.embers_along(:big)
+  if setup.round.has(:small) { small = at_hottest(small) }
+  if setup.round.has(:big) { big = at_hottest(big) }
+  Day(Basin(setup.flow, small, big)).order_after_warm_up().size < rounds_needed * setup.round.size
+}
+
+fn at_hottest(squares: [Embers]) -> List<Embers> { squares.map(_ => 3) }
 
 pub fn Trial.seen_by(self, minute: Minute) -> List<Geyser> {
   claim result.size <= @seen.size
@@ -74,4 +87,9 @@ pub fn Trial.slip_by(self, minute: Minute) -> Size? {
 // The minutes between a channel's eruptions if it had the spring to itself.
 pub fn pace_alone(flow: Flow, squares: [Embers]) -> Minute? {
   Day(Basin(flow, squares, [])).eruptions().first()?.minute
+}
+
+// Whether a channel would go all day without erupting, however hot its squares were.
+pub fn is_too_long(flow: Flow, squares: [Embers]) -> Bool {
+  pace_alone(flow, at_hottest(squares)) is none
 }

@@ -2,7 +2,7 @@
 import ../paint/water { fullness, warmth }
 import ../rules/channel { Channel, barrels_per_square }
 import ../rules/geyser { Geyser }
-import ../rules/trial { pace_alone }
+import ../rules/trial { is_too_long, pace_alone }
 import ../state/game
 import ../state/playback
 
@@ -20,7 +20,13 @@ pub view GeyserCard(geyser: Geyser) {
         <dt>"Passes"</dt><dd>{@squares.sum(it => Int(it)).with_noun("ember", "embers")}</dd>
         <dt>"Pace alone"</dt>
         <dd>
-          if @pace is some(minutes) { "{minutes} min" } else { "too cold" }
+          if @pace is some(minutes) {
+            "{minutes} min"
+          } else if is_too_long(game.setup.flow, @squares) {
+            "too long"
+          } else {
+            "too cold"
+          }
         </dd>
       </dl>
       <Meters channel={playback.basin.channels.at(geyser)}/>
