@@ -1,5 +1,11 @@
+import json
 import test_tabs { css, wait }
-import ../helpers { clock, color_at, color_of, dig, go_to_minute, hold, open_game, winning_path }
+import ../helpers {
+  clock, color_at, color_of, dig, go_to_minute, headline, hold, open_game, winning_path,
+}
+import ../rules/helpers as rules { setup_with, solution }
+import ../rules/notebook { Notebook }
+import ../rules/parks { Park }
 
 with test_tabs
 
@@ -81,4 +87,17 @@ test "for someone who wants less motion, the day waits to be started" {
   dig(tab, winning_path)
   wait(1s)
   expect clock(tab) == "6:00" and tab.is_enabled("Play")
+}
+
+test "a park's day starts from dawn, even after a copy of it in Your Park" {
+  drought = setup_with(:drought, solution(:drought))
+  var saved = Notebook {}
+  for park in [Park.drought, :your_own] { saved.record(park, drought) }
+  tab = open_game()
+  tab.store(:local, "notebook", json.encode(saved))
+  tab.click("Your Park")
+  tab.click("Skip to closing time")
+  expect headline(tab) == "Promise kept!"
+  tab.click("The Drought")
+  expect clock(tab) == "6:00" and headline(tab) == "Warming up"
 }
