@@ -17,6 +17,9 @@ pub live is_over = @minute == day_minutes
 pub live basin = game.trial.day.basins[@minute]
 pub live can_play = Geyser.all.any(geyser => game.setup.plan.is_connected(geyser))
 
+// Nobody is told that the promise was kept without getting the park's star.
+tested claim if @is_over and game.trial.verdict == :kept { game.has_won(game.park) }
+
 // Any change to the park makes it a different day, which starts again from dawn.
 task begin_new_day {
   restart on game.setup
