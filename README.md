@@ -68,7 +68,7 @@ The proofs stop at site/src/rules. They don't cover which values the page hands 
 - Reading each park's map and promise, and that each park can be solved.
 - Which squares a quick drag digs when the pointer skips some.
 - Writing and reading the saved JSON, and rescuing what's left of a damaged one. Generated edits to every park are saved and read back.
-- That a star is given only for a kept promise at 18:00.
+- That a star is given for a kept promise at 18:00, and only then.
 - Which square a press lands on. One in the sky lands on none.
 - Dragging, touch, the keyboard, undo, the workshop's controls, and two tabs at once.
 - What the page shows: its figures, including "pace alone" and the clock, the ranger's advice and other words, and sampled pixels of the cutaway and the chart.

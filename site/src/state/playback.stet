@@ -22,7 +22,7 @@ tested claim if @is_over and game.trial.verdict == :kept { game.has_won(game.par
 
 // Any change to the park makes it a different day, which starts again from dawn.
 task begin_new_day {
-  restart on game.setup
+  restart on game.park, game.setup
 
   @playhead = 0.0
   @is_playing = @can_play and not prefers_stillness()
