@@ -46,7 +46,7 @@ These hold for any ground, channels, flow and promise.
 - The park's promise is judged kept exactly when the day's eruptions from 9:00 on follow the round and there are enough of them. So it's never kept if a promised geyser stays quiet.
 - The chart's "Seen" row is given those same eruptions, in order and with their own times, and its "Promised" row is given the round, repeated. The two are equal just when the promise is kept, and first differ at the eruption that's blamed.
 - That eruption is the first that fits no way of counting. It's never blamed before it has happened, and the ranger's sentence about it has its time, its geyser, and the other as the one that was due.
-- The ranger is pleased just when it's 18:00 and the promise was kept.
+- The ranger is pleased, and says "Promise kept!", just when it's 18:00 and the promise was kept.
 
 **Digging** (ground, plan and stroke)
 
@@ -59,6 +59,7 @@ These hold for any ground, channels, flow and promise.
 
 - On the same ground, the steps that are saved for the channels read back as the same channels.
 - Nothing that's saved can move a spring or a vent, or change the rocks, flow or promise of a ranger's park.
+- Recording a park keeps those steps, and your own park's rocks, flow and promise. Opening it reads them back.
 - Recording a park's channels costs no star, and nothing of another park's. Recording a star adds just that star.
 
 The proofs stop at site/src/rules. They don't cover which values the page hands to the rules, or how it draws their answers. They're about calls that return, and only the ranger's report and writing out the steps are also proved never to panic. Elsewhere, any index or sum that isn't proved safe is checked at run time.

@@ -70,6 +70,17 @@ pub fn Notebook.setup(self, park: Park) -> Setup {
       and result.round == given.round
   }
 
+  // It has the channels that were recorded, and the player's own park has its design.
+  claim if @routes.get(park.name) is some(routes) {
+    result.plan == steps.to_plan(result.plan.ground, routes)
+  }
+
+  claim if park == :your_own and @design is some(design) {
+    result.flow == design.flow
+      and result.round == design.round
+      and result.plan.ground == given.plan.ground.with_rocks(design.magma, design.granite)
+  }
+
   fresh = park.fresh_setup()
   if park == :your_own and @design is some(design) {
     ground = fresh.plan.ground.with_rocks(design.magma, design.granite)
@@ -82,6 +93,17 @@ pub fn Notebook.setup(self, park: Park) -> Setup {
 }
 
 pub fn Notebook.record(edit self, park: Park, setup: Setup) {
+  claim @routes.get(park.name) == steps.of_plan(setup.plan)
+  claim if park == :your_own {
+    ground = setup.plan.ground
+    @design == Design {
+      flow: setup.flow,
+      round: setup.round,
+      magma: ground.magma,
+      granite: ground.granite,
+    }
+  }
+
   // Saving one park costs no star, and nothing of another park's.
   claim @won == old @won and if park != :your_own { @design == old @design }
   claim every other: Park {
@@ -99,7 +121,7 @@ pub fn Notebook.has_won(self, park: Park) -> Bool { @won.has(park.name) }
 
 pub fn Notebook.record_win(edit self, park: Park) {
   claim every other: Park {
-    @has_won(other) == (other == park or (old self).has_won(other))
+    @has_won(other) == (other == park or (old @won).has(other.name))
   }
 
   claim identical(self, Notebook { ..old self, won: @won })

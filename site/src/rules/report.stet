@@ -58,6 +58,8 @@ pub fn Report.new(trial: Trial, now: Minute) -> Report {
   spec so_far = standing(trial, now)
   claim (result.mood == :good) == (so_far == :kept)
   claim (result.mood == :bad) == (so_far is :slipped(_) | :too_few)
+  claim (result.headline == "Promise kept!") == (so_far == :kept)
+  claim if so_far is :slipped(position) { result.detail.starts_with(blame(trial, position)) }
 
   (mood, headline, detail) = match standing(trial, now) {
     :unconnected(geyser) => (Mood.waiting, "Dig a channel", invitation(geyser))
