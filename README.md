@@ -52,7 +52,7 @@ These hold for any ground, channels, flow and promise.
 
 - Every channel runs unbroken from the spring, stops at any vent, and avoids rock, itself and the other channel, whatever was dragged or saved. A square is refused only if it would break that rule.
 - A stroke changes one channel at most, and a finished one only if you pressed on it or set off straight along it from the spring. A drag from the spring takes no other channel, except the shortest unfinished one if there's no room for a new one. Pressing on a channel and letting go changes nothing.
-- The spade follows the pointer to the next square, or back along its channel. A detour that rejoins the old course keeps as much of it as can still be dug.
+- The spade follows the pointer to the next square, or back along its channel. However far the pointer jumps, nothing behind the spade is filled in unless it lands on that channel or the spring. A detour that rejoins the old course keeps as much of it as can still be dug.
 - No square is two things at once. A new rock cuts short the channel that it's put on, just before that square, and leaves the other alone.
 
 **Saving** (steps and notebook)

@@ -111,6 +111,13 @@ pub fn Stroke.drag_to(edit self, target: Square) {
       and (if target == @dug.ground.spring { @dug.routes[slot].is_empty() })
   }
 
+  // However far the pointer jumps, nothing is filled in unless it lands on the route or the spring.
+  claim if old @held is some(slot) and target != @dug.ground.spring {
+    route = old @dug.routes[slot]
+    route.has(target)
+      or (route.size <= @dug.routes[slot].size and @dug.routes[slot][..route.size] == route)
+  }
+
   // From the spring, a step into open ground starts a new route, unless both are finished.
   spec plan = old @original
   spec is_open = plan.ground.is_diggable(target) and plan.slot_at(target) is none
