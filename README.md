@@ -8,6 +8,14 @@ It's a web page, written in Stet, whose pages are experimental. It has only been
     stet test           # the page's tests need Chromium
     stet prove
 
+## Open questions
+
+The spec doesn't settle these.
+
+- **Should Start over ask first?** It doesn't, and in Your Park it clears the rocks, the flow and the promise too. Undo brings them back, but not after a reload or a visit to another park. It could ask, or each park could keep its own Undo.
+- **Should the player be told when what's saved can't be read?** They aren't, and the page has no way to load the old text again. It could show a notice, and offer the text as a download.
+- **Should a quick drag cling to the old course?** It digs the direct way between the squares where the pointer was seen. So tracing a channel fast can cut a corner, and a detour that's let go beyond the old course doesn't rejoin it. Clinging would forgive both, but make a shortcut harder to dig.
+
 ## How to play
 
 - **Drag from the spring to a geyser** to dig a channel, and backward to fill it in. For a detour, drag away from the middle of a channel and rejoin it nearer the geyser. The arrow keys and Space dig too, and "How to play" lists the shortcuts. A finished channel changes only if you press on it, or set off from the spring straight along its first square. There's room for two channels, so a third takes the place of the shorter one that leads nowhere.
@@ -71,12 +79,12 @@ The proofs stop at site/src/rules. They don't cover which values the page hands 
 - Writing and reading the saved JSON, and rescuing what's left of a damaged one. Generated edits to every park are saved and read back.
 - That a star is given for a kept promise at 18:00, and only then.
 - Which square a press lands on. One in the sky lands on none.
-- Dragging, touch, the keyboard, undo, the workshop's controls, and two tabs at once.
+- Dragging, touch, the keyboard, undo, the workshop's controls, two tabs at once, and asking before unsaved work is left.
 - What the page shows: its figures, including "pace alone" and the clock, the ranger's advice and other words, and sampled pixels of the cutaway and the chart.
 
 A day is also compared with a plain model on generated channels, in case the claims and the code share a mistake.
 
-The sound is only tested to play without an error. Nobody has listened to it.
+The sound is only tested to play without an error. Its level has been measured in Chromium, where neither geyser is silent or clips, but nobody has listened to it.
 
 ## The code
 
