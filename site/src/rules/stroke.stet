@@ -189,6 +189,14 @@ fn Stroke.dig_toward(edit self, slot: Slot, target: Square) -> Bool {
 
 fn Stroke.leave_spring(edit self, target: Square) {
   proved require @held is none
+  claim every slot: Slot {
+    spring = @dug.ground.spring
+    if @pointer == spring
+        and (old @dug).routes[slot].first() is some(first)
+        and is_in_line(spring, first, target) {
+      @held == slot
+    }
+  }
 
   ways = steps_toward(@spade(), target)
 
@@ -219,6 +227,9 @@ fn spare_slot(plan: Plan) -> Slot? {
 fn steps_toward(from: Square, target: Square) -> List<Square> {
   claim if from == target { result.is_empty() }
   claim if from.touches(target) { result == [target] }
+  claim every next: Square {
+    if next.touches(from) { (result == [next]) == is_in_line(from, next, target) }
+  }
 
   across = target.column - from.column
   down = target.row - from.row
