@@ -8,23 +8,18 @@ It's a web page, written in Stet, whose pages are experimental. It has only been
     stet test           # the page's tests need Chromium
     stet prove
 
-## Open questions
-
-The spec doesn't settle these.
-
-- **Should Start over ask first?** It doesn't, and in Your Park it clears the rocks, the flow and the promise too. Undo brings them back, but not after a reload or a visit to another park. It could ask, or each park could keep its own Undo.
-- **Should the player be told when what's saved can't be read?** They aren't, and the page has no way to load the old text again. It could show a notice, and offer the text as a download.
-- **Should a quick drag cling to the old course?** It digs the direct way between the squares where the pointer was seen. So tracing a channel fast can cut a corner, and a detour that's let go beyond the old course doesn't rejoin it. Clinging would forgive both, but make a shortcut harder to dig.
-
 ## How to play
 
 - **Drag from the spring to a geyser** to dig a channel, and backward to fill it in. For a detour, drag away from the middle of a channel and rejoin it nearer the geyser. The arrow keys and Space dig too, and "How to play" lists the shortcuts. A finished channel changes only if you press on it, or set off from the spring straight along its first square. There's room for two channels, so a third takes the place of the shorter one that leads nowhere.
+- **A quick drag digs the direct way** between the squares where the pointer was seen, and doesn't cling to the old course. So tracing a channel fast can cut a corner, and a detour that's let go beyond the old course doesn't rejoin it.
 - **Watch the day,** which starts again after each change. You can pause it, hurry it, or slide to any minute.
-- **Read the strip chart.** It has each geyser's water and heat, and under those the order that the visitors saw, above the order that they were promised.
+- **Read the strip chart.** It has each geyser's water and heat, and under those the order that the visitors saw, above the order that they were promised. On a phone, the ranger's verdict comes before the chart, so that it's seen together with the cutaway.
+- **Start over** puts the channels back as the park began, which in Your Park fills them all in. It never changes the rocks, the flow or the promise, and doesn't ask.
+- **Reset the park,** in Your Park alone, also puts back the rocks, flow and promise that it began with. It asks first, and changes nothing until you confirm. Each of these two is one step for Undo, costs no star, and is disabled when it would change nothing.
 
 Your channels and stars are saved in the browser, each stroke as it ends. The browser asks before you leave in the middle of one, or after a save has failed. Undo goes back to when you opened the park, or to when another tab last changed it.
 
-If part of what's saved can't be read, only that part is lost, and your own park's flow or promise goes back to what it began with. Text that isn't JSON at all starts a fresh game, and is kept in the browser's storage as "notebook.unread".
+If part of what's saved can't be read, only that part is lost, and your own park's flow or promise goes back to what it began with. If none of it can be read, whether or not it's JSON, a fresh game starts and a notice says so. The notice stays until you dismiss it or the fresh game is first saved. That save keeps the old text in the browser's storage as "notebook.unread", and until then a reload shows the notice again.
 
 ## The rules
 
