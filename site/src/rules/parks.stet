@@ -16,14 +16,28 @@ pub table Park | title: Str       | flow: Flow | round: Str {
   your_own     | "Your Park"      | 10         | "ssB"
 }
 
-// The park as the player first finds it. The first one has a channel to learn from.
+// The park as the player first finds it.
 pub fn Park.fresh_setup(self) -> Setup {
-  routes: List<Text> = if self == :opening_day { ["", "RRURUUUURU"] } else { [] }
   Setup {
-    plan: steps.to_plan(Ground.from_map(map_of(self)), routes),
+    plan: steps.to_plan(Ground.from_map(map_of(self)), @first_routes()),
     flow: @flow,
     round: geyser.order_of(@round),
   }
+}
+
+// The first park has a channel to learn from.
+fn Park.first_routes(self) -> List<Text> {
+  if self == :opening_day { ["", "RRURUUUURU"] } else { [] }
+}
+
+// Puts the channels back as the park began.
+pub fn Park.started_over(self, setup: Setup) -> Setup {
+  // Starting over never changes a park's rocks, flow or promise.
+  claim result.plan.ground == setup.plan.ground
+  claim result.flow == setup.flow and result.round == setup.round
+  claim self == :opening_day or result.plan.is_undug()
+
+  Setup { ..setup, plan: steps.to_plan(setup.plan.ground, @first_routes()) }
 }
 
 pub fn Park.next(self) -> Park? { Park.all.get(Int(self) + 1) }

@@ -7,3 +7,9 @@ test "every park can be solved, and none is solved to begin with" {
     expect Trial(park.fresh_setup()).verdict != :kept
   }
 }
+
+test "starting over leaves a park whose channels alone were changed as it began" {
+  for park in Park.all {
+    expect park.started_over(setup_with(park, solution(park))) == park.fresh_setup()
+  }
+}

@@ -31,6 +31,8 @@ pub fn Plan.new(take ground: Ground) -> Plan {
   Plan { ground, routes: [[], []] }
 }
 
+pub spec fn Plan.is_undug(self) -> Bool { @routes[0].is_empty() and @routes[1].is_empty() }
+
 pub fn Plan.tip(self, slot: Slot) -> Square { @routes[slot].last() else @ground.spring }
 
 pub spec fn Plan.leads_to(self, slot: Slot, geyser: Geyser) -> Bool {

@@ -28,7 +28,7 @@ var as_left = copy @settled
 // What the page shows, which includes the stroke that's under way.
 pub live setup = Setup { ..@settled, plan: @digging?.outcome() else @settled.plan }
 pub live trial = Trial(@setup)
-pub live is_fresh = @setup == @park.fresh_setup()
+pub live can_start_over = @setup != @park.started_over(@setup)
 
 // A stroke isn't saved until it ends, since a detour that's half dug has no vent.
 task guard_unsaved_work {
@@ -78,7 +78,7 @@ pub fn finish_stroke() { change_to(@setup) }
 
 pub fn cancel_stroke() { @digging = none }
 
-pub fn start_over() { change_to(@park.fresh_setup()) }
+pub fn start_over() { change_to(@park.started_over(@settled)) }
 
 pub fn toggle_rock(rock: Rock, square: Square) {
   change_to(Setup { ..@settled, plan: landscaping.toggle_rock(@settled.plan, rock, square) })

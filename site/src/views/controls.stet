@@ -59,7 +59,7 @@ view EditButtons() {
   <IconButton label="Redo" disabled={not game.history.can_redo()} on.click={game.step_forward()}>
     <Icon name={icons.redo_2}/>
   </IconButton>
-  <IconButton label="Start over" disabled={game.is_fresh} on.click={game.start_over()}>
+  <IconButton label="Start over" disabled={not game.can_start_over} on.click={game.start_over()}>
     <Icon name={icons.eraser}/>
   </IconButton>
 }

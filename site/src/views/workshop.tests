@@ -1,5 +1,5 @@
 import test_tabs { BrowserTab, css, role }
-import ../helpers { dig, headline, open_game, pip_figures, winning_path }
+import ../helpers { dig, headline, open_game, pip_figures, point_at, winning_path }
 
 with test_tabs
 
@@ -7,6 +7,31 @@ fn open_own_park() -> BrowserTab {
   tab = open_game()
   tab.click(role(:tab, "Your Park"))
   tab
+}
+
+// Adds magma at (5, 3) and granite at (7, 3), sets the flow to 5 and promises "Pip twice".
+fn make_design(tab: BrowserTab) {
+  tab.click("Magma")
+  dig(tab, [(5, 3)])
+  tab.click("Granite")
+  dig(tab, [(7, 3)])
+  tab.type("Spring’s flow", "5")
+  tab.click("Remove a turn")
+  tab.click("Spade")
+}
+
+const channel = [(7, 6), (4, 6), (4, 0)]
+
+fn has_design_and_channel(tab: BrowserTab) -> Bool {
+  tab.texts(css(".sign h2")) == ["Pip twice"]
+    and tab.value("Spring’s flow") == "5"
+    and pip_figures(tab) == ["90 barrels", "9 embers", "52 min"]
+    and has_granite(tab)
+}
+
+fn has_granite(tab: BrowserTab) -> Bool {
+  point_at(tab, (7, 3))
+  tab.texts(css("#whereabouts")) == ["Standing at column 8, depth 4: granite"]
 }
 
 test "a player builds a park with a promise of their own, which outlasts a reload" {
@@ -56,4 +81,38 @@ test "a boiling channel that can't fill in a day is called too long, and not too
   tab.click("Skip to closing time")
   expect tab.texts(css(".meters span")) == ["720 in it", "100 °C"]
   expect pip_figures(tab) == ["730 barrels", "13 embers", "too long"]
+}
+
+test "Start over fills in the channels, and the design outlasts it, another park and a reload" {
+  set_time_limit(120s)
+  tab = open_own_park()
+  make_design(tab)
+  expect tab.is_disabled("Start over")
+  dig(tab, channel)
+  expect has_design_and_channel(tab)
+  tab.click("Start over")
+  expect pip_figures(tab).is_empty() and tab.is_disabled("Start over")
+
+  tab.click(role(:tab, "Opening Day"))
+  tab.click(role(:tab, "Your Park"))
+  tab.reload()
+  expect pip_figures(tab).is_empty()
+  dig(tab, channel)
+  expect has_design_and_channel(tab)
+}
+
+test "Start over fills in a half-dug channel too, costs no star, and can be undone" {
+  set_time_limit(120s)
+  tab = open_own_park()
+  make_design(tab)
+  dig(tab, channel)
+  tab.click("Skip to closing time")
+  dig(tab, [(7, 6), (9, 6)])
+  tab.click("Start over")
+  expect tab.is_disabled("Start over") and tab.count(css(".won")) == 1
+  point_at(tab, (9, 6))
+  expect tab.has_text(css("#whereabouts"), "earth")
+  tab.click("Undo")
+  point_at(tab, (9, 6))
+  expect tab.has_text(css("#whereabouts"), "channel") and has_design_and_channel(tab)
 }
