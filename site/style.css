@@ -111,6 +111,7 @@ canvas { display: block; width: 100% }
 .tools button { flex: 1 }
 .tools label { display: flex; align-items: center; margin: 0.25rem 0.5rem 0; color: var(--ink) }
 .tools input { flex: 1; min-width: 0 }
+.tools .reset { display: flex; margin-inline-start: auto; color: var(--ink) }
 
 .sign {
   grid-area: sign;

@@ -1,5 +1,6 @@
 // A puzzle in which the player digs channels, so that two geysers erupt in a promised order.
 import icons { Icon }
+import widgets/dialog
 import widgets/tabs
 import widgets/toasts
 import widgets/tooltips
@@ -39,6 +40,7 @@ view Page() {
       </tabs.Panel>
     </main>
     if commands.shows_help { <Help on.close={commands.show_help(false)}/> }
+    <dialog.ConfirmDialog/>
     <toasts.ToastList/>
     <tooltips.Tooltips/>
   </div>

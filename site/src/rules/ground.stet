@@ -102,6 +102,17 @@ pub fn Ground.with_rocks(self, magma: [Square], granite: [Square]) -> Ground {
   ground
 }
 
+// Unlike `==`, this doesn't care in what order the rocks were put there.
+pub fn Ground.has_rocks_of(self, other: Ground) -> Bool {
+  claim result == every square: Square { @rock_at(square) == other.rock_at(square) }
+
+  are_same_squares(@magma, other.magma) and are_same_squares(@granite, other.granite)
+}
+
+fn are_same_squares(a: [Square], b: [Square]) -> Bool {
+  a.all(square => b.has(square)) and b.all(square => a.has(square))
+}
+
 pub fn Ground.is_diggable(self, square: Square) -> Bool {
   square != @spring and not @magma.has(square) and not @granite.has(square)
 }

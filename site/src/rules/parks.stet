@@ -40,6 +40,14 @@ pub fn Park.started_over(self, setup: Setup) -> Setup {
   Setup { ..setup, plan: steps.to_plan(setup.plan.ground, @first_routes()) }
 }
 
+pub fn Park.is_as_it_began(self, setup: Setup) -> Bool {
+  fresh = @fresh_setup()
+  setup.flow == fresh.flow
+    and setup.round == fresh.round
+    and setup.plan.routes == fresh.plan.routes
+    and setup.plan.ground.has_rocks_of(fresh.plan.ground)
+}
+
 pub fn Park.next(self) -> Park? { Park.all.get(Int(self) + 1) }
 
 pub table ranger_tip(park: Park) -> Str {

@@ -2,6 +2,7 @@
 import router
 import storage
 import extra/undo { History }
+import widgets/dialog
 import ../rules/basin { Flow }
 import ../rules/ground { Rock, Square }
 import ../rules/landscaping
@@ -29,6 +30,7 @@ var as_left = copy @settled
 pub live setup = Setup { ..@settled, plan: @digging?.outcome() else @settled.plan }
 pub live trial = Trial(@setup)
 pub live can_start_over = @setup != @park.started_over(@setup)
+pub live can_reset = not @park.is_as_it_began(@setup)
 
 // A stroke isn't saved until it ends, since a detour that's half dug has no vent.
 task guard_unsaved_work {
@@ -79,6 +81,21 @@ pub fn finish_stroke() { change_to(@setup) }
 pub fn cancel_stroke() { @digging = none }
 
 pub fn start_over() { change_to(@park.started_over(@settled)) }
+
+pub fn ask_to_reset() {
+  // Nothing changes until the player has confirmed it.
+  claim before change_to(_) { dialog.confirm returned true }
+  claim before save(_) { dialog.confirm returned true }
+
+  is_confirmed = await dialog.confirm(
+    "Reset the park?",
+    detail: "Your rocks, flow and promise will go back to how they began, and your channels will be filled in. You keep your stars.",
+    accept: "Reset",
+    is_destructive: true,
+  )
+
+  if is_confirmed { change_to(@park.fresh_setup()) }
+}
 
 pub fn toggle_rock(rock: Rock, square: Square) {
   change_to(Setup { ..@settled, plan: landscaping.toggle_rock(@settled.plan, rock, square) })

@@ -50,6 +50,13 @@ pub view Tools() {
         on.change={if Flow.of(value) is some(flow) { game.set_flow(flow) }}
       />
     </label>
+    <button
+      class="ghost small reset"
+      disabled={not game.can_reset}
+      on.click={await game.ask_to_reset()}
+    >
+      <Icon name={icons.trash_2}/>"Reset the park"
+    </button>
   </div>
 }
 

@@ -1,5 +1,7 @@
 import test_tabs { BrowserTab, css, role }
 import ../helpers { dig, headline, open_game, pip_figures, point_at, winning_path }
+import ../rules/notebook
+import ../rules/parks { Park }
 
 with test_tabs
 
@@ -115,4 +117,44 @@ test "Start over fills in a half-dug channel too, costs no star, and can be undo
   tab.click("Undo")
   point_at(tab, (9, 6))
   expect tab.has_text(css("#whereabouts"), "channel") and has_design_and_channel(tab)
+}
+
+test "Reset the park asks first, keeps the star, and is one step for Undo" {
+  set_time_limit(120s)
+  tab = open_own_park()
+  expect tab.is_disabled("Reset the park")
+  make_design(tab)
+  dig(tab, channel)
+  tab.click("Skip to closing time")
+  saved = tab.stored(:local, "notebook")
+
+  tab.click("Reset the park")
+  expect tab.has_text(css("dialog"), "Your rocks, flow and promise will go back")
+  expect tab.stored(:local, "notebook") == saved
+  tab.click("Cancel")
+  tab.click("Reset the park")
+  tab.press("escape")
+  expect tab.count(css("dialog")) == 0 and tab.stored(:local, "notebook") == saved
+  expect has_design_and_channel(tab) and headline(tab) == "Promise kept!"
+
+  tab.click("Reset the park")
+  tab.click("Reset")
+  expect tab.texts(css(".sign h2")) == ["Pip twice, then Old Thunder"]
+  expect tab.value("Spring’s flow") == "10" and pip_figures(tab).is_empty()
+  expect notebook.read(tab.stored(:local, "notebook") else "")?.setup(:your_own)
+    == Park.your_own.fresh_setup()
+  expect tab.is_disabled("Reset the park") and tab.is_disabled("Start over")
+  expect tab.texts(css("[role=tab]:has(.won)")) == ["Your Park"]
+
+  tab.press("ctrl+z")
+  expect has_design_and_channel(tab) and tab.is_enabled("Reset the park")
+}
+
+test "only Your Park can be reset" {
+  set_time_limit(120s)
+  tab = open_game()
+  for park in Park.all {
+    tab.click(role(:tab, park.title))
+    expect tab.is_visible("Reset the park") == (park == :your_own)
+  }
 }
