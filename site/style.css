@@ -109,9 +109,13 @@ canvas { display: block; width: 100% }
 .tools { margin-top: 0.5rem; padding: 0.3rem; border-radius: 8px; background: var(--paper) }
 .tools .segmented { display: flex }
 .tools button { flex: 1 }
-.tools label { display: flex; align-items: center; margin: 0.25rem 0.5rem 0; color: var(--ink) }
-.tools input { flex: 1; min-width: 0 }
-.tools .reset { display: flex; margin-inline-start: auto; color: var(--ink) }
+.tools label { flex: 1; min-width: 0; display: flex; align-items: center; white-space: nowrap }
+.tools input { flex: 1; width: 0; min-width: 0 }
+.tools .reset { display: flex; margin: 0.2rem 0 0 auto; color: var(--ink) }
+
+/* The number has room for its longest words, so that the slider stays still under the thumb. */
+.flow-slider { display: flex; align-items: center; margin: 0.25rem 0.5rem 0; color: var(--ink) }
+.flow-slider > span { width: 9.2em; text-align: end; white-space: nowrap }
 
 .sign {
   grid-area: sign;

@@ -40,16 +40,7 @@ pub view Tools() {
       <Tool rock={Rock.magma}><Icon name={icons.flame}/>"Magma"</Tool>
       <Tool rock={Rock.granite}><Icon name={icons.mountain}/>"Granite"</Tool>
     </div>
-    <label>
-      "Spring’s flow"
-      <input
-        type="range"
-        min="1"
-        max={strongest_flow}
-        value={Int(game.setup.flow)}
-        on.change={if Flow.of(value) is some(flow) { game.set_flow(flow) }}
-      />
-    </label>
+    <FlowSlider/>
     <button
       class="ghost small reset"
       disabled={not game.can_reset}
@@ -57,6 +48,34 @@ pub view Tools() {
     >
       <Icon name={icons.trash_2}/>"Reset the park"
     </button>
+  </div>
+}
+
+// The number follows the thumb, but the park changes only when that's let go, as one step for Undo.
+view FlowSlider() {
+  var thumb = Int(game.setup.flow)
+  live amount = "{@thumb.with_noun("barrel", "barrels")} a minute"
+
+  task follow_the_park {
+    restart on game.setup.flow
+
+    @thumb = game.setup.flow
+  }
+
+  <div class="flow-slider">
+    <label>
+      "Spring’s flow"
+      <input
+        type="range"
+        aria-valuetext={@amount}
+        min="1"
+        max={strongest_flow}
+        value={@thumb}
+        on.input={@thumb = value}
+        on.change={if Flow.of(value) is some(flow) { game.set_flow(flow) }}
+      />
+    </label>
+    <span>{@amount}</span>
   </div>
 }
 

@@ -27,6 +27,7 @@ const channel = [(7, 6), (4, 6), (4, 0)]
 fn has_design_and_channel(tab: BrowserTab) -> Bool {
   tab.texts(css(".sign h2")) == ["Pip twice"]
     and tab.value("Spring’s flow") == "5"
+    and tab.is_visible("5 barrels a minute")
     and pip_figures(tab) == ["90 barrels", "9 embers", "52 min"]
     and has_granite(tab)
 }
@@ -157,4 +158,22 @@ test "only Your Park can be reset" {
     tab.click(role(:tab, park.title))
     expect tab.is_visible("Reset the park") == (park == :your_own)
   }
+}
+
+test "the flow's number follows the thumb, and a whole slide is one step for Undo" {
+  tab = open_own_park()
+  expect tab.texts(css(".flow-slider > span")) == ["10 barrels a minute"]
+  track = tab.bounding_box("Spring’s flow")
+  tab.point_at("Spring’s flow", track.width / 2.0, track.height / 2.0)
+  tab.pointer_down()
+  for (x, amount) in [(track.width - 1.0, "20 barrels a minute"), (1.0, "1 barrel a minute")] {
+    tab.point_at("Spring’s flow", x, track.height / 2.0)
+    expect tab.is_visible(amount) and tab.bounding_box("Spring’s flow") == track
+  }
+
+  tab.pointer_up()
+  expect tab.is_visible("The spring gives 1 barrel a minute.")
+  tab.click("Undo")
+  expect tab.is_visible("10 barrels a minute") and tab.value("Spring’s flow") == "10"
+  expect tab.is_disabled("Undo")
 }
