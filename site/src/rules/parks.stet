@@ -50,15 +50,16 @@ pub fn Park.is_as_it_began(self, setup: Setup) -> Bool {
 
 pub fn Park.next(self) -> Park? { Park.all.get(Int(self) + 1) }
 
-pub table ranger_tip(park: Park) -> Str {
-  :opening_day  => "Old Thunder is plumbed already. Give Pip a channel that boils about twice as often."
-  :taking_turns => "Their paces needn’t match exactly. A stolen refill can hold two geysers in step."
-  :three_cheers => "Short and hot is quick. Every cold square is ten more barrels to boil."
-  :upstaged     => "Today the big one is the busy one, so keep Pip back from the fire."
-  :drought      => "The spring is down to a trickle, and every stolen refill costs a long wait."
-  :long_way     => "That’s three for Pip to every two for Old Thunder. Leave room for both to pass."
-  :double_act   => "No two steady clocks can do this. Let each geyser trip the other up."
-  :your_own     => "Press a bead to change the promise. Pick a rock, and press a square to add or remove it."
+pub table ranger_tip(park: Park, is_pip_connected: Bool) -> Str {
+  :opening_day  | true  => "Compare the two paces. Pip should boil about twice as often as Old Thunder."
+  :opening_day  | false => "Old Thunder is plumbed already. Give Pip a channel that boils about twice as often."
+  :taking_turns | _     => "Their paces needn’t match exactly. A stolen refill can hold two geysers in step."
+  :three_cheers | _     => "Short and hot is quick. Every cold square is ten more barrels to boil."
+  :upstaged     | _     => "Today the big one is the busy one, so keep Pip back from the fire."
+  :drought      | _     => "The spring is down to a trickle, and every stolen refill costs a long wait."
+  :long_way     | _     => "That’s three for Pip to every two for Old Thunder. Leave room for both to pass."
+  :double_act   | _     => "No two steady clocks can do this. Let each geyser trip the other up."
+  :your_own     | _     => "Press a bead to change the promise. Pick a rock, and press a square to add or remove it."
 }
 
 fn map_of(park: Park) -> Str {

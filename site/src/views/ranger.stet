@@ -38,7 +38,7 @@ pub view RangerReport() {
     if @said.mood == :good and game.park.next() is some(next) {
       <button class="primary" on.click={game.open(next)}>"Next park"</button>
     } else {
-      <p class="tip">{parks.ranger_tip(game.park)}</p>
+      <p class="tip">{parks.ranger_tip(game.park, game.setup.plan.is_connected(:small))}</p>
     }
   </section>
 }

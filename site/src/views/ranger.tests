@@ -1,5 +1,7 @@
 import test_tabs { css, wait }
-import ../helpers { color_of, dig, go_to_minute, hasty_path, headline, open_game, winning_path }
+import ../helpers {
+  color_of, dig, go_to_minute, hasty_path, headline, open_game, pip_figures, winning_path,
+}
 
 with test_tabs
 
@@ -35,4 +37,18 @@ test "a rainbow appears once the promise is kept" {
   sky = color_of(tab, 9, -2)
   go_to_minute(tab, 720)
   expect color_of(tab, 9, -2).g > sky.g + 30
+}
+
+test "Opening Day's tip asks for Pip's channel only while none reaches Pip" {
+  tab = open_game()
+  first_tip = "Old Thunder is plumbed already. Give Pip a channel that boils about twice as often."
+  dig(tab, [(7, 6), (3, 6), (3, 1)])
+  expect tab.texts(css(".tip")) == [first_tip]
+  dig(tab, [(3, 1), (3, 0)])
+  expect tab.texts(css(".tip"))
+    == ["Compare the two paces. Pip should boil about twice as often as Old Thunder."]
+
+  tab.click("Start over")
+  expect pip_figures(tab).is_empty() and tab.texts(css(".geyser.for-big dd"))[0] == "100 barrels"
+  expect tab.texts(css(".tip")) == [first_tip]
 }
