@@ -147,9 +147,20 @@ canvas { display: block; width: 100% }
 .report.mood-good { background: #e2f3d3; box-shadow: 0 0 0 2px #5d9443; color: #24511a }
 .report.mood-bad { background: #fde6df; box-shadow: 0 0 0 1px #e0a093; color: #9c2a1e }
 
+/* In one column, the field comes apart so that the verdict is seen with the cutaway. The verdict
+   stays below it, where a change of words can't move the ground under a finger. */
 @media (width < 58rem) {
   .page { padding-inline: 0.5rem }
-  .park { grid-template: "sign" "field" "report" "gauges" / minmax(0, 1fr) }
+  .park { grid-template: "sign" "cutaway" "controls" "report" "chart" "gauges" / minmax(0, 1fr); gap: 0.5rem }
+
+  /* Your Park's taller sign leaves no room for the controls in between. */
+  .park:has(.tools) { grid-template-areas: "sign" "cutaway" "report" "controls" "chart" "gauges" }
+
+  .field { display: contents }
+  .field > * { border-radius: 10px; background: var(--paper); box-shadow: 0 0 0 1px var(--rule) }
+  #cutaway { grid-area: cutaway }
+  .controls { grid-area: controls; border: none }
+  #chart { grid-area: chart }
 }
 
 /* On a phone, the tabs wrap, and the slider gets a row of its own. */

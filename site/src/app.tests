@@ -1,5 +1,5 @@
-import test_tabs { css }
-import ./helpers { color_of, dig, headline, open_game, winning_path }
+import test_tabs { BrowserTab, css, open_blank_tab }
+import ./helpers { color_of, cutaway, dig, hasty_path, headline, hold, open_game, winning_path }
 
 with test_tabs
 
@@ -16,6 +16,44 @@ test "the page fits a phone, and can be won there" {
   tab.click("Skip to closing time")
   expect headline(tab) == "Promise kept!" and color_of(tab, 2, 3).r > 240
   expect not tab.overflows_horizontally(css("html"))
+}
+
+fn open_phone(has_touch_screen: Bool) -> BrowserTab {
+  tab = open_blank_tab()
+  tab.set_frame_rate(4)
+  tab.resize(390, 844)
+  if has_touch_screen { tab.add_touch_screen() }
+  tab.visit("/")
+  tab
+}
+
+fn shows_cutaway_and_verdict(tab: BrowserTab) -> Bool {
+  (ground, verdict) = (tab.bounding_box(cutaway), tab.bounding_box(css(".report [role=status]")))
+  0.0 <= ground.y and ground.y + ground.height <= verdict.y and verdict.y + verdict.height <= 844.0
+}
+
+test "a phone shows the verdict with the whole cutaway, which stays where it was" {
+  set_time_limit(120s)
+  tab = open_phone(each(true, false))
+  before = tab.bounding_box(cutaway)
+  hold(tab, hasty_path)
+  expect headline(tab) == "Warming up" and tab.bounding_box(cutaway) == before
+  tab.pointer_up()
+  tab.click("Skip to closing time")
+  expect headline(tab) == "Promise broken"
+  expect tab.is_visible(
+    "At 12:07, Pip took Old Thunder’s turn. Slow Pip down, or hurry Old Thunder up."
+  )
+  expect shows_cutaway_and_verdict(tab) and tab.bounding_box(cutaway) == before
+}
+
+test "every park has its cutaway and its verdict on a phone's first screen" {
+  set_time_limit(120s)
+  tab = open_phone(true)
+  for park in Park.all {
+    tab.click(park.title)
+    expect tab.bounding_box(css(".masthead")).y >= 0.0 and shows_cutaway_and_verdict(tab)
+  }
 }
 
 test "random clicks and keys don't break the page, or unbalance the ledger" {
