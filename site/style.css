@@ -165,8 +165,13 @@ canvas { display: block; width: 100% }
 
 /* On a phone, the tabs wrap, and the slider gets a row of its own. */
 @media (width < 34rem) {
-  [role=tablist] { flex-wrap: wrap; gap: 0 0.9rem }
-  [role=tab] { font-size: 0.82rem }
+  [role=tablist] { flex-wrap: wrap; gap: 0 0.9rem; margin-inline-end: -0.5rem; padding-inline-end: 0.7rem }
+  [role=tab] { position: relative; font-size: 0.82rem }
+
+  /* A star sits in the gap after its tab, so that winning it can't add a row and move the cutaway. */
+  .won { position: absolute; inset-inline-start: 100%; translate: 0 -0.45rem }
+  .won svg { width: 0.7rem }
+
   .controls { gap: 0.2rem 0 }
   .controls .play { flex: 1 }
   .controls input { order: 1; flex-basis: 90% }

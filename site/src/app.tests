@@ -1,5 +1,7 @@
+import json
 import test_tabs { BrowserTab, css, open_blank_tab }
 import ./helpers { color_of, cutaway, dig, hasty_path, headline, hold, open_game, winning_path }
+import ./rules/notebook { Notebook }
 
 with test_tabs
 
@@ -54,6 +56,16 @@ test "every park has its cutaway and its verdict on a phone's first screen" {
     tab.click(park.title)
     expect tab.bounding_box(css(".masthead")).y >= 0.0 and shows_cutaway_and_verdict(tab)
   }
+}
+
+test "the star that comes with a kept promise doesn't move a phone's cutaway" {
+  tab = open_phone(true)
+  before = tab.bounding_box(cutaway)
+  tab.store(:local, "notebook", json.encode(Notebook {
+    won: Park.all.map(park => Text(park.name)),
+  }))
+
+  expect tab.count(css(".won")) == 8 and tab.bounding_box(cutaway) == before
 }
 
 test "random clicks and keys don't break the page, or unbalance the ledger" {
