@@ -34,7 +34,8 @@ test "whatever stands in place of the design, the stars and the routes are kept"
   text =
     json.fill(`{"routes": ?, "won": ?, "design": ?}`, notebook.routes, notebook.won, damage.tree())
 
-  found = read(text) else panic("nothing was read")
+  // With no stars or routes there may be nothing to rescue, and then the page starts blank.
+  found = read(text) else Notebook {}
   expect found.routes == notebook.routes and found.won == notebook.won
 }
 
@@ -58,7 +59,7 @@ test "a park whose routes are damaged is as new, and nothing else is lost" (
     + `, "design": `
     + json.encode(intact.design)
     + "}"
-  expect read(text) == intact
+  expect read(text) == if intact == Notebook {} { none } else { some(intact) }
 }
 
 fn design_in(fields: Str) -> Design? { read(`{"design": {` + fields + "}}")?.design }
@@ -90,7 +91,7 @@ test "a name that was saved twice costs no star" {
 }
 
 test "the first park still has the ranger's channel if its routes can't be read" {
-  setup = read(`{"routes": {"opening_day": 0}}`)?.setup(:opening_day)
+  setup = read(`{"routes": {"opening_day": 0}, "won": ["drought"]}`)?.setup(:opening_day)
   expect setup == Park.opening_day.fresh_setup()
 }
 
@@ -138,4 +139,35 @@ test "a design is kept even if its routes are lost" {
   text = `{"routes": 0, "design": {"flow": 3, "round": ["big"], "magma": [], "granite": []}}`
   setup = read(text)?.setup(:your_own) else panic("nothing was read")
   expect setup.flow == 3 and setup.round == [:big] and setup.plan.ground.magma.is_empty()
+}
+
+test "JSON that has nothing to rescue isn't read as a blank notebook" {
+  text = each(
+    "null",
+    "7",
+    "[]",
+    `["drought"]`,
+    `{"stars": ["drought"]}`,
+    `{"won": "drought", "routes": 7}`,
+    `{"won": [], "routes": {"opening_day": 0}}`,
+    `{"won": [7], "routes": {"drought": [4]}, "design": {"flow": 0, "magma": [7]}}`,
+  )
+
+  expect read(text) is none
+}
+
+expect read(each("\{}", json.encode(Notebook {}))) == Notebook {}
+
+test "any one part that can be read is enough for a rescue" {
+  part = each(
+    `"won": [7, "drought"]`,
+    `"routes": {"drought": [4, "U"]}`,
+    `"routes": {"opening_day": []}, "won": 7`,
+    `"design": {"flow": 3}`,
+    `"design": {"round": ["big"]}`,
+    `"design": {"magma": [{"column": 1, "row": 2}]}`,
+    `"design": {"granite": [{"column": 1, "row": 2}]}`,
+  )
+
+  expect read("\{{part}}") is some(found) and found != Notebook {}
 }

@@ -3,6 +3,7 @@ import router
 import storage
 import extra/undo { History }
 import widgets/dialog
+import widgets/toasts
 import ../rules/basin { Flow }
 import ../rules/ground { Rock, Square }
 import ../rules/landscaping
@@ -37,6 +38,15 @@ task guard_unsaved_work {
   run while @setup != @settled or @saved.has_failed
 
   await router.ask_before_leaving("Leave without saving your channels?")
+}
+
+// A toast takes no room on the page, so the cutaway doesn't move when it goes. Only one that has a
+// button goes when its task is stopped.
+task report_unreadable_save {
+  run while @saved.is_unreadable
+
+  notice = "Your saved game couldn't be read, so this is a fresh one."
+  _ = await toasts.show_with_button(notice, "OK", kind: :warning, duration: 0s)
 }
 
 pub fn has_won(which: Park) -> Bool { @saved.value.has_won(which) }

@@ -1,7 +1,8 @@
 import json
-import test_tabs { BrowserTab, css, role }
+import test_tabs { BrowserTab, css, role, wait }
 import ../helpers {
-  clock, dig, go_to_minute, hasty_path, headline, hold, open_game, pip_figures, winning_path,
+  clock, cutaway, dig, go_to_minute, hasty_path, headline, hold, open_game, pip_figures,
+  winning_path,
 }
 import ../rules/notebook { Design }
 
@@ -156,4 +157,68 @@ test "a damaged design costs no stars or channels, even once the notebook is sav
   tab.reload()
   expect stars(tab) == ["Opening Day"] and tab.texts(css(".sign h2")) == ["Pip twice"]
   expect tab.stored(:local, "notebook.replaced") == damaged
+}
+
+const notice = "Your saved game couldn't be read, so this is a fresh one."
+const cut_off = `{"won": ["opening_day"], "routes": {"opening_d`
+
+fn open_with_saved(text: Str) -> BrowserTab {
+  tab = open_game()
+  tab.store(:local, "notebook", text, is_heard: false)
+  tab.reload()
+  tab
+}
+
+test "a save that can't be read gets a notice, until the fresh game is first saved" {
+  set_time_limit(180s)
+  damaged = each(cut_off, `{"won": 7}`)
+  tab = open_with_saved(damaged)
+  expect tab.is_visible(notice) and stars(tab).is_empty()
+  tab.set_frame_rate(1)
+  wait(1m)
+  expect tab.is_visible(notice)
+
+  before = tab.bounding_box(cutaway)
+  hold(tab, hasty_path)
+  expect tab.is_visible(notice)
+  tab.pointer_up()
+  expect not tab.is_visible(notice) and tab.bounding_box(cutaway) == before
+  tab.reload()
+  expect not tab.is_visible(notice) and pace(tab) == "40 min"
+  expect tab.stored(:local, "notebook.unread") == damaged
+}
+
+test "the notice outlasts a change of park, and dismissing it leaves the old text alone" {
+  tab = open_with_saved(cut_off)
+  tab.click("Your Park")
+  expect tab.is_visible(notice)
+  tab.click(each("OK", "Dismiss"))
+  tab.click("Opening Day")
+  expect not tab.is_visible(notice) and tab.stored(:local, "notebook") == cut_off
+}
+
+test "the notice outlasts a save that fails" {
+  tab = open_with_saved(cut_off)
+  tab.set_storage_full(true)
+  dig(tab, hasty_path)
+  expect tab.is_visible(notice) and tab.stored(:local, "notebook") == cut_off
+  tab.set_storage_full(false)
+  dig(tab, [(5, 6), (5, 3), (3, 3)])
+  expect not tab.is_visible(notice) and tab.stored(:local, "notebook.unread") == cut_off
+}
+
+test "the notice goes when another tab saves the fresh game" {
+  set_time_limit(120s)
+  (first, second) = (open_with_saved(cut_off), open_game())
+  expect first.is_visible(notice) and second.is_visible(notice)
+  dig(second, hasty_path)
+  expect not first.is_visible(notice)
+}
+
+test "there's no notice on a first visit, or when part of the save was rescued" {
+  tab = open_game()
+  expect not tab.is_visible(notice)
+  tab.store(:local, "notebook", `{"won": ["opening_day"], "routes": 7}`)
+  tab.reload()
+  expect not tab.is_visible(notice) and stars(tab) == ["Opening Day"]
 }
