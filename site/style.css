@@ -173,7 +173,7 @@ canvas { display: block; width: 100% }
   .won svg { width: 0.7rem }
 
   .controls { gap: 0.2rem 0 }
-  .controls .play { flex: 1 }
+  .controls .play { flex: 1; padding-inline: 0 }
   .controls input { order: 1; flex-basis: 90% }
   .geyser { padding-inline: 0.55rem; font-size: 0.8rem }
 }

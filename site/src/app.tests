@@ -68,6 +68,16 @@ test "the star that comes with a kept promise doesn't move a phone's cutaway" {
   expect tab.count(css(".won")) == 8 and tab.bounding_box(cutaway) == before
 }
 
+test "a phone's verdict stays where it is as Play turns to Pause and Replay" {
+  tab = open_phone(true)
+  tab.click("Pause")
+  top = tab.bounding_box(css(".report")).y
+  for button in ["Play", "Skip to closing time"] {
+    tab.click(button)
+    expect tab.bounding_box(css(".report")).y == top
+  }
+}
+
 test "random clicks and keys don't break the page, or unbalance the ledger" {
   set_time_limit(180s)
   tab = open_game()
