@@ -13,7 +13,7 @@ It's a web page, written in Stet, whose pages are experimental. It has only been
 - **Drag from the spring to a geyser** to dig a channel, and backward to fill it in. For a detour, drag away from the middle of a channel and rejoin it nearer the geyser. The arrow keys and Space dig too, and "How to play" lists the shortcuts. A finished channel changes only if you press on it, or set off from the spring straight along its first square. There's room for two channels, so a third takes the place of the shorter one that leads nowhere.
 - **A quick drag digs the direct way** between the squares where the pointer was seen, and doesn't cling to the old course. So tracing a channel fast can cut a corner, and a detour that's let go beyond the old course doesn't rejoin it.
 - **Watch the day,** which starts again after each change. You can pause it, hurry it, or slide to any minute.
-- **Read the strip chart.** It has each geyser's water and heat, and under those the order that the visitors saw, above the order that they were promised. On a phone, the ranger's verdict comes before the chart, so that it's seen together with the cutaway.
+- **Read the strip chart.** It has each geyser's water and heat, and under those the order that the visitors saw, above the order that they were promised. On a phone, the ranger's verdict comes before the chart, and in Your Park before the buttons too, so that it's seen together with the cutaway.
 - **Start over** puts the channels back as the park began, which in Your Park fills them all in. It never changes the rocks, the flow or the promise, and doesn't ask.
 - **Reset the park,** in Your Park alone, also puts back the rocks, flow and promise that it began with. It asks first, and changes nothing until you confirm. Each of these two is one step for Undo, costs no star, and is disabled when it would change nothing.
 
@@ -58,6 +58,11 @@ These hold for any ground, channels, flow and promise.
 - The spade follows the pointer to the next square, or back along its channel. However far the pointer jumps, nothing behind the spade is filled in unless it lands on that channel or the spring. A detour that rejoins the old course keeps as much of it as can still be dug.
 - No square is two things at once. A new rock cuts short the channel that it's put on, just before that square, and leaves the other alone.
 
+**Starting over** (parks, and site/src/app.stet)
+
+- Starting over never changes a park's rocks, flow or promise. In every park but Opening Day, it leaves nothing dug.
+- "Reset the park" saves no change unless the player has said yes to its question. This one is about the page's own code, and assumes that the page runs as Stet's experimental model says.
+
 **Saving** (steps and notebook)
 
 - On the same ground, the steps that are saved for the channels read back as the same channels.
@@ -65,17 +70,20 @@ These hold for any ground, channels, flow and promise.
 - Recording a park keeps those steps, and your own park's rocks, flow and promise. Opening it reads them back.
 - Recording a park's channels costs no star, and nothing of another park's. Recording a star adds just that star.
 
-The proofs stop at site/src/rules. They don't cover which values the page hands to the rules, or how it draws their answers. They're about calls that return, and only the ranger's report and writing out the steps are also proved never to panic. Elsewhere, any index or sum that isn't proved safe is checked at run time.
+Apart from that question, the proofs stop at site/src/rules. They don't cover which values the page hands to the rules, or how it draws their answers. They're about calls that return, and only the ranger's report and writing out the steps are also proved never to panic. Elsewhere, any index or sum that isn't proved safe is checked at run time.
 
 ## What's only tested
 
 - Reading each park's map and promise, and that each park can be solved.
 - Which squares a quick drag digs when the pointer skips some.
 - Writing and reading the saved JSON, and rescuing what's left of a damaged one. Generated edits to every park are saved and read back.
+- When the notice about an unreadable save shows and goes.
+- That Start over brings back Opening Day's own channel, what a reset puts back, and when each button is disabled.
 - That a star is given for a kept promise at 18:00, and only then.
 - Which square a press lands on. One in the sky lands on none.
 - Dragging, touch, the keyboard, undo, the workshop's controls, two tabs at once, and asking before unsaved work is left.
 - What the page shows: its figures, including "pace alone" and the clock, the ranger's advice and other words, and sampled pixels of the cutaway and the chart.
+- That at 390 by 844 each park's verdict is on the screen with the cutaway, which stays still. A shorter screen, or a long promise in Your Park, can take a little scrolling.
 
 A day is also compared with a plain model on generated channels, in case the claims and the code share a mistake.
 

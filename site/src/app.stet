@@ -16,6 +16,9 @@ import ./views/help { Help }
 import ./views/ranger { RangerReport, Sign }
 import ./views/strip_chart { StripChart }
 
+// "Reset the park" changes nothing until the player has confirmed it.
+claim before game.reset_park() { dialog.confirm returned true }
+
 view Page() {
   <div class="page light" on.keydown={commands.press(event)}>
     <header class="masthead">

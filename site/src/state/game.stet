@@ -93,9 +93,8 @@ pub fn cancel_stroke() { @digging = none }
 pub fn start_over() { change_to(@park.started_over(@settled)) }
 
 pub fn ask_to_reset() {
-  // Nothing changes until the player has confirmed it.
-  claim before change_to(_) { dialog.confirm returned true }
-  claim before save(_) { dialog.confirm returned true }
+  // The claim in app.stet says when `reset_park` may be called, and this can't go around it.
+  claim never uses save except [reset_park]
 
   is_confirmed = await dialog.confirm(
     "Reset the park?",
@@ -104,8 +103,10 @@ pub fn ask_to_reset() {
     is_destructive: true,
   )
 
-  if is_confirmed { change_to(@park.fresh_setup()) }
+  if is_confirmed { reset_park() }
 }
+
+fn reset_park() { change_to(@park.fresh_setup()) }
 
 pub fn toggle_rock(rock: Rock, square: Square) {
   change_to(Setup { ..@settled, plan: landscaping.toggle_rock(@settled.plan, rock, square) })
