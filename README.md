@@ -14,6 +14,7 @@ It's a web page, written in Stet, whose pages are experimental. It has only been
 - **A quick drag digs the direct way** between the squares where the pointer was seen, and doesn't cling to the old course. So tracing a channel fast can cut a corner, and a detour that's let go beyond the old course doesn't rejoin it.
 - **Watch the day,** which starts again after each change. You can pause it, hurry it, or slide to any minute.
 - **Read the strip chart.** It has each geyser's water and heat, and under those the order that the visitors saw, above the order that they were promised. On a phone, the ranger's verdict comes before the chart, and in Your Park before the buttons too, so that it's seen together with the cutaway.
+- **Ask the ranger,** or press H, when you're stuck. A plan comes in words first. "Show me" chalks it on the cutaway, and "Dig it for me" then digs it.
 - **Start over** puts the channels back as the park began, which in Your Park fills them all in. It never changes the rocks, the flow or the promise, and doesn't ask.
 - **Reset the park,** in Your Park alone, also puts back the rocks, flow and promise that it began with. It asks first, and changes nothing until you confirm. Each of these two is one step for Undo, costs no star, and is disabled when it would change nothing.
 
@@ -28,8 +29,22 @@ If part of what's saved can't be read, only that part is lost, and your own park
 - A channel that's full and at 100 °C erupts in the next minute, and is emptied. In a tie Pip goes first, and Old Thunder a minute later.
 - The geyser that erupted then takes the whole spring, until it's full or its neighbor erupts. It never takes water that's already in its neighbor's channel.
 - The day runs from 6:00 to 18:00, and the first three hours are a warm-up. The eruptions from 9:00 to 18:00 inclusive have to follow the promised round, starting from any point in it, for at least three rounds' worth.
-- A park gets its star when a kept promise reaches 18:00.
+- A park gets its star when a kept promise reaches 18:00. It's silver, "solved with help", if the channels are those of any plan that has ever been chalked in that park, and otherwise gold. Gold replaces silver, and is never lost. Stars from before there was silver are gold.
+- The cutaway invites digging only to a geyser that's in the promise.
 - No rock is on the spring, on a vent or on another rock. One that was saved on the spring or a vent is left out, and magma that was saved on granite takes its place.
+
+## Asking the ranger
+
+Asking does nothing during a stroke, and doesn't pause or restart the day. The same park and channels always get the same answer, within ten seconds. It's the first of these that fits:
+
+1. The channels will do as they are.
+2. A detour, which replaces one stretch of one finished channel by six squares at most, and leaves the other channel alone. If any wins, the ranger offers one with the fewest squares.
+3. A larger plan, which keeps a finished channel if the ranger finds one that does. The ranger's seven parks always get a plan.
+4. In Your Park, that rock walls a promised geyser off, or else that the ranger couldn't find a way. The second doesn't mean that there is none.
+
+A plan gives the figures of each channel that it changes. It stays while you dig, undo or start over, and goes when the channels match it. An answer without a plan, or one that's still being thought about, goes when a channel changes. Every answer goes when it's dismissed or asked for again, on a reload, when another park is opened, and when the rocks, flow or promise change.
+
+Any plan on offer can be dug, and keeps the promise of the park as it now is. Of all this, only "Dig it for me" changes a channel. It makes both channels exactly the plan's, as one step for Undo.
 
 ## What's proved
 
