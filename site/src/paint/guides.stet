@@ -1,16 +1,17 @@
 // Marks that show the player where to dig.
 import browser
-import ../rules/geyser { Geyser }
 import ../rules/ground { Square }
-import ../rules/plan { Plan, slots }
+import ../rules/plan { slots }
+import ../rules/trial { Setup }
 import ./brush { Pen, disc, fraction, line, ring, tag }
 import ./layout { Point, center, square_size }
 
 const chalk = "#fff6dc"
 
-// Pulses where the next drag could begin, and at each vent that's still waiting.
-pub fn paint_invitations(pen: Pen, plan: Plan, seconds: F64) {
-  waiting = Geyser.all.filter(geyser => not plan.is_connected(geyser))
+// Pulses where the next drag could begin, and at each promised vent that's still waiting.
+pub fn paint_invitations(pen: Pen, setup: Setup, seconds: F64) {
+  plan = setup.plan
+  waiting = setup.waiting_geysers()
   for geyser in waiting {
     pulse(pen, center(plan.ground.vents.at(geyser)), 18.0, seconds)
   }

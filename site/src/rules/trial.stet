@@ -9,6 +9,15 @@ import ./promise { Round, Verdict, rounds_needed }
 // Everything that decides how a day goes. Nothing is left to chance.
 pub data Setup { plan: Plan, flow: Flow, round: Round }
 
+// The geysers that are in the promise, and that no channel reaches yet.
+pub fn Setup.waiting_geysers(self) -> List<Geyser> {
+  claim every geyser: Geyser {
+    result.has(geyser) == (@round.has(geyser) and not @plan.is_connected(geyser))
+  }
+
+  Geyser.all.filter(geyser => @round.has(geyser) and not @plan.is_connected(geyser))
+}
+
 pub type Trial {
   pub readonly round: Round,
   pub readonly day: Day,

@@ -105,6 +105,8 @@ action advise() {
 
   if Geyser.all.all(geyser => game.setup.plan.is_connected(geyser)) {
     toasts.show("Both channels are dug. Drag from any part of one to change its course.")
+  } else if game.setup.waiting_geysers().is_empty() {
+    toasts.show("Drag from any part of a channel to change its course.")
   } else {
     toasts.show("Drag from the spring, or from a channel, up to a geyser.")
   }

@@ -62,6 +62,6 @@ fn paint(pen: Pen, seconds: F64) {
   scene.paint_plumbing(pen, plan, playback.basin, seconds)
   scene.paint_eruptions(pen, plan.ground, game.trial.day, playback.playhead)
   crowd.paint(pen, plan.ground, standing, playback.playhead, seconds)
-  guides.paint_invitations(pen, plan, seconds)
+  guides.paint_invitations(pen, game.setup, seconds)
   if spade.cursor is some(square) { guides.paint_cursor(pen, square) }
 }

@@ -1,5 +1,5 @@
 import test_tabs { BrowserTab, css, role }
-import ../helpers { dig, headline, open_game, pip_figures, point_at, winning_path }
+import ../helpers { color_at, dig, headline, open_game, pip_figures, point_at, winning_path }
 import ../rules/notebook
 import ../rules/parks { Park }
 
@@ -176,4 +176,19 @@ test "the flow's number follows the thumb, and a whole slide is one step for Und
   tab.click("Undo")
   expect tab.is_visible("10 barrels a minute") and tab.value("Spring’s flow") == "10"
   expect tab.is_disabled("Undo")
+}
+
+// The invitation is in a pale capsule, on the dark bedrock under the spring.
+fn invites_digging(tab: BrowserTab) -> Bool { color_at(tab, 450.0, 613.0).g > 200 }
+
+test "digging is invited only to a geyser that's in the promise" {
+  tab = open_own_park()
+  dig(tab, channel)
+  expect invites_digging(tab)
+  tab.click("Remove a turn")
+  expect not invites_digging(tab)
+  dig(tab, [(12, 5)])
+  expect tab.is_visible("Drag from any part of a channel to change its course.")
+  tab.click("Start over")
+  expect invites_digging(tab)
 }
