@@ -5,8 +5,8 @@ pub const barrels_per_square = 10
 pub const spring_degrees = 20
 pub const boiling_degrees = 100
 
-const heat_to_boil_a_barrel = boiling_degrees - spring_degrees
-const heat_per_ember = 20
+pub const heat_to_boil_a_barrel = boiling_degrees - spring_degrees
+pub const heat_per_ember = 20
 
 // How hot a square of ground is.
 pub type Embers = Int where 0 <= it <= 3
