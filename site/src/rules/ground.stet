@@ -16,6 +16,9 @@ pub Square is Json
 pub const all_squares: List<Square> =
   List.filled_by(columns * rows, i => Square { column: i % columns, row: i / columns })
 
+// Its position in `all_squares`.
+pub fn Square.number(self) -> Int { @row * columns + @column }
+
 pub fn Square.moved(self, right: Int, down: Int) -> Square? {
   Square { column: try Column.of(@column + right), row: try Row.of(@row + down) }
 }

@@ -55,6 +55,12 @@ pub fn Plan.slot_of(self, geyser: Geyser) -> Slot? {
   slots.first_where(slot => @ground.vent_at(@tip(slot)) == geyser)
 }
 
+// The squares of a geyser's channel. There are none until it's connected.
+pub fn Plan.route_to(self, geyser: Geyser) -> List<Square> {
+  slot = @slot_of(geyser) else return []
+  @routes[slot]
+}
+
 pub fn Plan.is_connected(self, geyser: Geyser) -> Bool { @slot_of(geyser) is not none }
 
 // A geyser's channel is the route that ends at its vent, square for square.
@@ -101,6 +107,20 @@ pub fn Plan.cut_back(edit self, slot: Slot, kept: Size) {
   claim @routes[1 - slot] == old @routes[1 - slot] and @ground == old @ground
 
   @routes[slot].truncate(kept)
+}
+
+// Gives the plan with one route dug afresh. The route has to be one that can be dug.
+pub fn Plan.with_route(self, slot: Slot, route: [Square]) -> Plan {
+  claim result.routes[slot] == route
+  claim result.routes[1 - slot] == @routes[1 - slot] and result.ground == @ground
+
+  var plan = copy self
+  plan.cut_back(slot, 0)
+  for square in route {
+    if not plan.dig(slot, square) { panic("that route can't be dug") }
+  }
+
+  plan
 }
 
 // A route that ran through the square now stops just short of it, and any other is left alone.
