@@ -141,11 +141,16 @@ canvas { display: block; width: 100% }
 .bead.for-big { width: 1.7rem; background: #c9a2f2 }
 
 /* It has room for its longest words, so that the panels below stay still. */
-.report { grid-area: report; min-height: 9.2rem; display: flex; flex-direction: column; gap: 0.4rem }
+.report { grid-area: report; min-height: 11.6rem; display: flex; flex-direction: column; gap: 0.4rem }
 .report .tip { padding-top: 0.4rem; border-top: 1px dashed #0003; font-style: italic }
-.report > div { flex: 1 }
+.report > [role=status] { flex: 1 }
 .report.mood-good { background: #e2f3d3; box-shadow: 0 0 0 2px #5d9443; color: #24511a }
 .report.mood-bad { background: #fde6df; box-shadow: 0 0 0 1px #e0a093; color: #9c2a1e }
+
+.hint { color: var(--ink); outline: none }
+.hint.open .answer { margin-bottom: 0.3rem; padding-top: 0.4rem; border-top: 1px dashed #0003; color: var(--ink) }
+.hint-buttons { display: flex; flex-wrap: wrap; gap: 0.3rem }
+.hint-buttons .icon { margin-inline-start: auto }
 
 /* In one column, the field comes apart so that the verdict is seen with the cutaway. The verdict
    stays below it, where a change of words can't move the ground under a finger. */

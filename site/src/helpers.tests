@@ -1,5 +1,5 @@
 // What the page tests share.
-import test_tabs { BrowserTab, TestColor, css, open_blank_tab, wait }
+import test_tabs { BrowserTab, TestColor, becomes_true, css, open_blank_tab, wait }
 
 pub const cutaway = css("#cutaway")
 
@@ -58,3 +58,20 @@ pub fn clock(tab: BrowserTab) -> Text { tab.texts(css(".clock"))[0] }
 pub fn go_to_minute(tab: BrowserTab, minute: Int) { tab.type("Time of day", "{minute}") }
 
 pub fn headline(tab: BrowserTab) -> Text { tab.texts(css(".report h2"))[0] }
+
+// A cold channel for Pip in the first park, which one detour would mend.
+pub const cold_path = [(7, 6), (7, 0), (3, 0)]
+
+pub const thinking = "The ranger is thinking…"
+
+pub fn answer(tab: BrowserTab) -> Text { tab.texts(css(".answer")).join("") }
+
+pub fn wait_for_answer(tab: BrowserTab) -> Text {
+  expect becomes_true(10s, () => answer(tab) != thinking)
+  answer(tab)
+}
+
+pub fn consult(tab: BrowserTab) -> Text {
+  tab.click("Ask the ranger")
+  wait_for_answer(tab)
+}

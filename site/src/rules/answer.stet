@@ -52,6 +52,14 @@ fn offering(asked: Setup, advice: Advice, plan: Plan) -> Answer {
   Answer { asked, advice, offer }
 }
 
+// Whether it still applies. A plan lasts until it has been dug, and anything else until a route
+// changes.
+pub fn Answer.stands(self, now: Setup) -> Bool {
+  if not now.is_same_park(@asked) { return false }
+  offer = @offer else return now.plan.routes == @asked.plan.routes
+  not now.plan.has_channels_of(offer.plan)
+}
+
 pub fn Answer.words(self) -> Text {
   var sentences: List<Text> = [@opening()]
   if @offer is some(offer) {

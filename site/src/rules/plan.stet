@@ -61,6 +61,11 @@ pub fn Plan.route_to(self, geyser: Geyser) -> List<Square> {
   @routes[slot]
 }
 
+// It doesn't matter which was dug first, and a route that leads nowhere holds no water.
+pub fn Plan.has_channels_of(self, other: Plan) -> Bool {
+  @route_to(:small) == other.route_to(:small) and @route_to(:big) == other.route_to(:big)
+}
+
 pub fn Plan.is_connected(self, geyser: Geyser) -> Bool { @slot_of(geyser) is not none }
 
 // A geyser's channel is the route that ends at its vent, square for square.

@@ -9,6 +9,15 @@ import ./promise { Round, Verdict, rounds_needed }
 // Everything that decides how a day goes. Nothing is left to chance.
 pub data Setup { plan: Plan, flow: Flow, round: Round }
 
+// Whether two setups differ in nothing but what has been dug.
+pub fn Setup.is_same_park(self, other: Setup) -> Bool {
+  @flow == other.flow
+    and @round == other.round
+    and @plan.ground.spring == other.plan.ground.spring
+    and @plan.ground.vents == other.plan.ground.vents
+    and @plan.ground.has_rocks_of(other.plan.ground)
+}
+
 // The geysers that are in the promise, and that no channel reaches yet.
 pub fn Setup.waiting_geysers(self) -> List<Geyser> {
   claim every geyser: Geyser {

@@ -2,9 +2,10 @@
 import widgets/shortcuts { Command, Listener }
 import ../rules/day { day_minutes }
 import ./game
+import ./hints
 import ./playback
 
-pub type Shortcut = play_or_pause | fast_forward | skip_to_end | undo | redo | cancel | help
+pub type Shortcut = play_or_pause | fast_forward | skip_to_end | undo | redo | cancel | ask | help
 
 pub const commands: List<Command<Shortcut>> = [
   Command { id: :play_or_pause, label: "Play or pause", keys: "p" },
@@ -13,6 +14,7 @@ pub const commands: List<Command<Shortcut>> = [
   Command { id: :undo, label: "Undo", keys: "mod+z" },
   Command { id: :redo, label: "Redo", keys: "mod+shift+z" },
   Command { id: :cancel, label: "Drop the stroke", keys: "escape" },
+  Command { id: :ask, label: "Ask the ranger", keys: "h" },
   Command { id: :help, label: "How to play", keys: "?" },
 ]
 
@@ -30,6 +32,7 @@ pub fn press(event: KeyEvent) {
     :undo => game.step_back()
     :redo => game.step_forward()
     :cancel => game.cancel_stroke()
+    :ask => hints.ask()
     :help => show_help(true)
   }
 }

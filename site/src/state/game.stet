@@ -22,7 +22,8 @@ pub var park = Park.from_name(@last_opened.value) else Park.opening_day
 pub var history = History<Setup>.new()
 pub var digging: Stroke? = none
 
-live settled = @saved.value.setup(@park)
+// The park without any stroke that's under way.
+pub live settled = @saved.value.setup(@park)
 
 // The open park as this tab last left it, which the stroke and the history build on.
 var as_left = copy @settled

@@ -5,6 +5,7 @@ import ../rules/promise { rounds_needed }
 import ../rules/report { Report }
 import ../state/game
 import ../state/playback
+import ./hint { Hint }
 import ./workshop { RoundEditor, Tools }
 
 pub view Sign() {
@@ -40,5 +41,6 @@ pub view RangerReport() {
     } else {
       <p class="tip">{parks.ranger_tip(game.park, game.setup.plan.is_connected(:small))}</p>
     }
+    <Hint/>
   </section>
 }

@@ -1,0 +1,52 @@
+// The ranger's answer to a player who has asked for help.
+import worker
+import ../rules/answer { Answer }
+import ../rules/trial { Setup }
+import ./game
+
+var latest: Answer? = none
+
+// A plan outlasts a stroke that only passes through it, since that may yet be dropped.
+live is_stale = @latest is some(told)
+  and not told.stands(if told.offer is none { game.setup } else { game.settled })
+
+pub live shown = if @is_stale { none } else { @latest }
+pub live is_thinking = think.running
+
+pub fn ask() {
+  if game.digging is not none { return }
+  dismiss()
+  think(game.settled)
+}
+
+// If the worker can't be loaded, the page has to stop and think for itself.
+action think(asked: Setup) {
+  restart if running
+
+  @latest = await worker.run(() => Answer(asked)) else Answer(asked)
+}
+
+pub fn dismiss() {
+  think.stop()
+  @latest = none
+}
+
+// An answer that has gone doesn't come back, even if Undo brings back the park that it was for.
+task forget_stale_answer {
+  run while @is_stale
+
+  @latest = none
+}
+
+task drop_outdated_question {
+  restart on game.setup
+
+  think.stop()
+}
+
+// Two parks can be alike in everything else.
+task leave_answer_behind {
+  restart on game.park
+
+  dismiss()
+}
