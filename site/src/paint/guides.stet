@@ -1,5 +1,6 @@
 // Marks that show the player where to dig.
 import browser
+import ../rules/sketch { Mark }
 import ../rules/ground { Square }
 import ../rules/plan { slots }
 import ../rules/trial { Setup }
@@ -7,6 +8,7 @@ import ./brush { Pen, disc, fraction, line, ring, tag }
 import ./layout { Point, center, square_size }
 
 const chalk = "#fff6dc"
+const faint_chalk = "#fff6dc70"
 
 // Pulses where the next drag could begin, and at each promised vent that's still waiting.
 pub fn paint_invitations(pen: Pen, setup: Setup, seconds: F64) {
@@ -38,6 +40,40 @@ fn pulse(pen: Pen, at: Point, radius: F64, seconds: F64) {
 // The old course of a route that's being redrawn, which the spade can rejoin.
 pub fn paint_old_course(pen: Pen, squares: [Square]) {
   line(pen, squares.map(square => center(square)), 26.0, "#fff6dc45")
+}
+
+// The ranger's plan. Its arrows are between the squares, and its rings go round the embers.
+pub fn paint_chalk(pen: Pen, marks: [Mark], struck_out: [Square]) {
+  for mark in marks {
+    if mark.is_new_square { paint_chalk_ring(pen, center(mark.to)) }
+  }
+
+  for mark in marks {
+    paint_arrow(
+      pen,
+      center(mark.from),
+      center(mark.to),
+      if mark.is_new_step { chalk } else { faint_chalk },
+    )
+  }
+
+  for square in struck_out {
+    at = center(square).plus(0.0, 18.0)
+    line(pen, [at.plus(-7.0, -7.0), at.plus(7.0, 7.0)], 4.0, chalk)
+    line(pen, [at.plus(-7.0, 7.0), at.plus(7.0, -7.0)], 4.0, chalk)
+  }
+}
+
+fn paint_chalk_ring(pen: Pen, at: Point) {
+  pen.set_line_dash([6.0, 8.0])
+  ring(pen, at, 22.0, 4.0, chalk)
+  pen.set_line_dash([])
+}
+
+fn paint_arrow(pen: Pen, from: Point, to: Point, color: Str) {
+  (x, y) = ((to.y - from.y) / 8.0, (from.x - to.x) / 8.0)
+  back = from.toward(to, 0.45)
+  line(pen, [back.plus(x, y), from.toward(to, 0.56), back.plus(-x, -y)], 4.0, color)
 }
 
 pub fn paint_cursor(pen: Pen, square: Square) {

@@ -113,6 +113,8 @@ pub fn toggle_rock(rock: Rock, square: Square) {
   change_to(Setup { ..@settled, plan: landscaping.toggle_rock(@settled.plan, rock, square) })
 }
 
+pub fn accept_offer(offer: Setup) { change_to(offer) }
+
 pub fn set_round(round: Round) { change_to(Setup { ..@settled, round }) }
 
 pub fn set_flow(flow: Flow) { change_to(Setup { ..@settled, flow }) }

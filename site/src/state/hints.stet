@@ -1,10 +1,12 @@
 // The ranger's answer to a player who has asked for help.
 import worker
 import ../rules/answer { Answer }
+import ../rules/sketch
 import ../rules/trial { Setup }
 import ./game
 
 var latest: Answer? = none
+var is_chalked = false
 
 // A plan outlasts a stroke that only passes through it, since that may yet be dropped.
 live is_stale = @latest is some(told)
@@ -12,6 +14,10 @@ live is_stale = @latest is some(told)
 
 pub live shown = if @is_stale { none } else { @latest }
 pub live is_thinking = think.running
+
+pub live chalked: Setup? = if @is_chalked { @shown?.offer } else { none }
+pub live marks = @chalked.map(offer => sketch.marks(offer.plan, game.setup.plan)) else []
+pub live struck_out = @chalked.map(offer => sketch.struck_out(offer.plan, game.setup.plan)) else []
 
 pub fn ask() {
   if game.digging is not none { return }
@@ -26,16 +32,23 @@ action think(asked: Setup) {
   @latest = await worker.run(() => Answer(asked)) else Answer(asked)
 }
 
+pub fn show_plan() { @is_chalked = @shown?.offer is not none }
+
+pub fn dig_plan() {
+  if @chalked is some(offer) { game.accept_offer(offer) }
+}
+
 pub fn dismiss() {
   think.stop()
   @latest = none
+  @is_chalked = false
 }
 
 // An answer that has gone doesn't come back, even if Undo brings back the park that it was for.
 task forget_stale_answer {
   run while @is_stale
 
-  @latest = none
+  dismiss()
 }
 
 task drop_outdated_question {

@@ -9,6 +9,7 @@ import ../rules/ground { Square }
 import ../rules/plan { Plan }
 import ../rules/report
 import ../state/game
+import ../state/hints
 import ../state/playback
 import ../state/spade
 
@@ -31,6 +32,7 @@ pub view Cutaway() {
     if spade.cursor is some(square) {
       doing = if game.digging is none { "Standing" } else { "Digging" }
       "{doing} at column {square.column + 1}, depth {square.row + 1}: {contents(game.setup.plan, square)}"
+      if hints.marks.any(mark => mark.to == square and mark.is_new_square) { ", chalked to dig" }
     }
   </p>
 }
@@ -60,6 +62,7 @@ fn paint(pen: Pen, seconds: F64) {
   if standing == :kept { crowd.paint_rainbow(pen, plan.ground) }
   if game.digging is some(stroke) { guides.paint_old_course(pen, stroke.tail) }
   scene.paint_plumbing(pen, plan, playback.basin, seconds)
+  guides.paint_chalk(pen, hints.marks, hints.struck_out)
   scene.paint_eruptions(pen, plan.ground, game.trial.day, playback.playhead)
   crowd.paint(pen, plan.ground, standing, playback.playhead, seconds)
   guides.paint_invitations(pen, game.setup, seconds)

@@ -8,7 +8,13 @@ import ./controls { IconButton }
 pub view Hint() {
   live has_words = hints.is_thinking or hints.shown is not none
 
-  <div class="hint" class.open={@has_words} role="group" aria-label="The ranger’s help" tabindex="-1">
+  <div
+    class="hint"
+    class.open={@has_words}
+    role="group"
+    aria-label="The ranger’s help"
+    tabindex="-1"
+  >
     <p class="answer" aria-live="polite" aria-atomic="true">
       if hints.is_thinking {
         "The ranger is thinking…"
@@ -20,6 +26,7 @@ pub view Hint() {
       <button aria-keyshortcuts="H" disabled={game.digging is not none} on.click={hints.ask()}>
         <Icon name={icons.lightbulb}/>"Ask the ranger"
       </button>
+      if hints.shown?.offer is not none { <NextStep/> }
       if @has_words {
         <IconButton label="Dismiss the answer" on.click={hints.dismiss()}>
           <Icon name={icons.x}/>
@@ -27,4 +34,20 @@ pub view Hint() {
       }
     </div>
   </div>
+}
+
+// Both steps are one button, so that it keeps the focus. A double click takes only the first.
+view NextStep() {
+  <button
+    class="primary"
+    on.click={
+      if hints.chalked is none {
+        hints.show_plan()
+      } else if event.click_count <= 1 {
+        hints.dig_plan()
+      }
+    }
+  >
+    if hints.chalked is none { "Show me" } else { "Dig it for me" }
+  </button>
 }

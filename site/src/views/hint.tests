@@ -1,0 +1,130 @@
+import test_tabs { BrowserTab, TestColor, css }
+import ../helpers {
+  answer, cold_path, color_at, color_of, consult, cutaway, dig, headline, open_game, pip_figures,
+  point_at, wait_for_answer, winning_path,
+}
+import ../rules/notebook
+
+with test_tabs
+
+// A square that's still to dig has a dashed ring, whose first dash is to the right of the embers.
+fn is_chalked(tab: BrowserTab, column: Int, row: Int) -> Bool {
+  color = color_at(tab, F64(52 + 60 * column), F64(209 + 60 * row))
+  color.r > 230 and color.b > 190
+}
+
+fn saved_routes(tab: BrowserTab, park: Str) -> List<Text>? {
+  notebook.read(tab.stored(:local, "notebook") else "")?.routes.get(park)
+}
+
+test "a plan is words, then chalk, and is dug only when the player asks" {
+  set_time_limit(120s)
+  tab = open_game()
+  tab.set_reduced_motion(true)
+  dig(tab, cold_path)
+  words = consult(tab)
+  expect not is_chalked(tab, 6, 3) and not tab.is_visible("Dig it for me")
+
+  tab.click("Show me")
+  for (column, row) in [(6, 3), (5, 3), (4, 3), (3, 3), (3, 2), (3, 1)] {
+    expect is_chalked(tab, column, row)
+  }
+
+  expect not is_chalked(tab, 7, 4) and not is_chalked(tab, 6, 2) and not is_chalked(tab, 10, 3)
+  expect pip_figures(tab)[1] == "0 embers" and not tab.is_visible("Show me")
+
+  tab.click("Start over")
+  expect is_chalked(tab, 6, 3) and is_chalked(tab, 7, 4) and answer(tab) == words
+
+  tab.click("Dig it for me")
+  expect saved_routes(tab, "opening_day") == ["UUULLLLUUU", "RRURUUUURU"]
+  expect answer(tab) == "" and not is_chalked(tab, 6, 3)
+
+  tab.click("Undo")
+  expect pip_figures(tab).is_empty() and answer(tab) == "" and not is_chalked(tab, 6, 3)
+}
+
+// The colors across the three embers of (3, 3), where the detour turns.
+fn embers_at_the_corner(tab: BrowserTab) -> List<TestColor> {
+  [195.0, 198.0, 210.0, 222.0, 225.0].map(x => color_at(tab, x, 386.0))
+}
+
+test "the chalk leaves a square's embers in sight" {
+  tab = open_game()
+  dig(tab, cold_path)
+  _ = consult(tab)
+  before = embers_at_the_corner(tab)
+  tab.click("Show me")
+  expect is_chalked(tab, 3, 3) and embers_at_the_corner(tab) == before
+}
+
+test "asking again goes back to words alone, and an answer without a plan has nothing to show" {
+  tab = open_game()
+  dig(tab, cold_path)
+  _ = consult(tab)
+  tab.click("Show me")
+  expect is_chalked(tab, 6, 3)
+  _ = consult(tab)
+  expect not is_chalked(tab, 6, 3) and tab.is_visible("Show me")
+
+  tab.click("Start over")
+  dig(tab, winning_path)
+  expect consult(tab).starts_with("These channels will do.") and not tab.is_visible("Show me")
+}
+
+test "Dig it for me puts back a kept channel that has been changed since" {
+  set_time_limit(120s)
+  tab = open_game()
+  tab.click("Three Cheers")
+  dig(tab, [(6, 6), (5, 6), (5, 0)])
+  dig(tab, [(6, 6), (6, 5), (7, 5), (7, 0), (12, 0)])
+  expect consult(tab).starts_with("Keep Pip’s channel, and dig Old Thunder a new one.")
+  tab.click("Show me")
+  dig(tab, [(5, 2), (4, 2)])
+  tab.click("Dig it for me")
+  tab.click("Skip to closing time")
+  expect headline(tab) == "Promise kept!"
+    and saved_routes(tab, "three_cheers")?.first() == "LUUUUUU"
+}
+
+test "the chalk goes with its plan when the flow changes, and Undo doesn't bring it back" {
+  set_time_limit(120s)
+  tab = open_game()
+  tab.click("Your Park")
+  dig(tab, [(7, 6), (4, 6), (4, 0)])
+  dig(tab, [(7, 6), (10, 6), (10, 0)])
+  _ = consult(tab)
+  tab.click("Show me")
+  expect is_chalked(tab, 3, 3) and is_chalked(tab, 3, 2) and not is_chalked(tab, 3, 4)
+  tab.type("Spring’s flow", "11")
+  tab.press("tab")
+  expect answer(tab) == "" and not is_chalked(tab, 3, 3)
+  tab.click("Undo")
+  expect answer(tab) == "" and not is_chalked(tab, 3, 3) and not tab.is_visible("Dig it for me")
+}
+
+test "a double click on Show me doesn't dig" {
+  tab = open_game()
+  _ = consult(tab)
+  tab.double_click("Show me")
+  expect tab.is_visible("Dig it for me") and pip_figures(tab).is_empty()
+}
+
+test "all three steps can be taken with the keyboard, and the chalk is read out" {
+  tab = open_game()
+  dig(tab, cold_path)
+  tab.focus("Ask the ranger")
+  tab.press("enter")
+  _ = wait_for_answer(tab)
+  tab.press("tab")
+  tab.press("enter")
+  point_at(tab, (6, 3))
+  expect tab.texts(css("#whereabouts"))
+    == ["Standing at column 7, depth 4: earth, 0 embers, chalked to dig"]
+
+  expect tab.is_focused("Dig it for me")
+  tab.press("space")
+  expect pip_figures(tab)[1] == "7 embers"
+  tab.press("tab")
+  expect tab.is_focused("Ask the ranger")
+}
