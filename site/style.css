@@ -24,8 +24,10 @@ html, body, .page { background: #f1e6cf; color: var(--ink) }
 
 [role=tablist] { margin-bottom: 0.75rem; border-color: var(--rule) }
 [role=tab]:not([aria-selected=true]) { color: var(--faint-ink) }
-.won { display: inline-flex }
-.won svg { color: #a86a00; fill: #ffc233 }
+.won { display: inline-grid }
+.won svg { grid-area: 1 / 1; color: #a86a00; fill: #ffc233 }
+.won.silver svg { color: #5b6470; fill: #fff }
+.won.silver svg + svg { fill: #7d8794 }
 
 .park {
   display: grid;

@@ -5,6 +5,7 @@ import widgets/tabs
 import widgets/toasts
 import widgets/tooltips
 import ./rules/geyser { Geyser }
+import ./rules/notebook { Star }
 import ./rules/parks { Park }
 import ./state/commands
 import ./state/game
@@ -59,9 +60,17 @@ view ParkTabs() {
   >
     view label(park) {
       {park.title}
-      if game.has_won(park) {
-        <span class="won" role="img" aria-label="solved"><Icon name={icons.star}/></span>
-      }
+      if game.star(park) is some(star) { <StarBadge star={star}/> }
     }
   </tabs.Tabs>
+}
+
+// A silver star is only half filled, so that the two differ by more than color.
+view StarBadge(star: Star) {
+  label = if star == :gold { "solved" } else { "solved with help" }
+
+  <span class="won {star.name}" role="img" aria-label={label} data-tip={label}>
+    <Icon name={icons.star}/>
+    if star == :silver { <Icon name={icons.star_half}/> }
+  </span>
 }

@@ -4,6 +4,7 @@ import ./basin { Flow }
 import ./geyser { Geyser }
 import ./ground { Square }
 import ./parks { Park }
+import ./plan { Plan }
 import ./promise { Round }
 import ./steps
 import ./trial { Setup }
@@ -12,10 +13,19 @@ import ./trial { Setup }
 pub data Design { flow: Flow, round: Round, magma: List<Square>, granite: List<Square> }
 pub Design is Json
 
+// The channels of a plan that the ranger has chalked in a park.
+pub data Chalking { park: Text, small: List<Square>, big: List<Square> }
+pub Chalking is Json
+
+pub type Star = silver | gold
+
 // Parks go by their names here, so that one that's added or dropped spoils nothing else.
 pub data Notebook {
   routes: Map<Text, List<Text>> = Map(),
+  // The parks that have earned a gold star, and those that have earned a silver one.
   won: List<Text> = [],
+  won_with_help: List<Text> = [],
+  chalked: List<Chalking> = [],
   design: Design? = none,
 }
 
@@ -37,6 +47,8 @@ pub fn read(text: Str) -> Notebook? {
 
   var notebook = Notebook {
     won: readable_items<Text>(doc.at("won")),
+    won_with_help: readable_items<Text>(doc.at("won_with_help")),
+    chalked: readable_items<Chalking>(doc.at("chalked")),
     design: salvage_design(doc.at("design")),
   }
 
@@ -48,7 +60,7 @@ pub fn read(text: Str) -> Notebook? {
   notebook
 }
 
-// Whether there's a star, a park's routes or any part of a design that can be read.
+// Whether there's a star, a chalked plan, a park's routes or any part of a design that can be read.
 fn has_anything_to_rescue(saved: json.Node) -> Bool {
   for park in saved.at("routes").as_object() else json.no_members {
     if park.value.as_list() is none { continue }
@@ -57,6 +69,8 @@ fn has_anything_to_rescue(saved: json.Node) -> Bool {
 
   design = saved.at("design")
   has_readable<Text>(saved.at("won"))
+    or has_readable<Text>(saved.at("won_with_help"))
+    or has_readable<Chalking>(saved.at("chalked"))
     or flow_in(design) is not none
     or round_in(design) is not none
     or has_readable<Square>(design.at("magma"))
@@ -135,6 +149,7 @@ pub fn Notebook.record(edit self, park: Park, setup: Setup) {
   }
 
   // Saving one park costs no star, and nothing of another park's.
+  claim @won_with_help == old @won_with_help and @chalked == old @chalked
   claim @won == old @won and if park != :your_own { @design == old @design }
   claim every other: Park {
     other == park or @routes.get(other.name) == (old @routes).get(other.name)
@@ -147,14 +162,50 @@ pub fn Notebook.record(edit self, park: Park, setup: Setup) {
   }
 }
 
-pub fn Notebook.has_won(self, park: Park) -> Bool { @won.has(park.name) }
+pub fn Notebook.star(self, park: Park) -> Star? {
+  claim (result == :gold) == @won.has(park.name)
+  claim (result is none) == not (@won.has(park.name) or @won_with_help.has(park.name))
 
-pub fn Notebook.record_win(edit self, park: Park) {
-  claim every other: Park {
-    @has_won(other) == (other == park or (old @won).has(other.name))
+  if @won.has(park.name) { :gold } else if @won_with_help.has(park.name) { :silver } else { none }
+}
+
+fn Chalking.new(park: Park, plan: Plan) -> Chalking {
+  Chalking { park: park.name, small: plan.route_to(:small), big: plan.route_to(:big) }
+}
+
+pub fn Notebook.was_chalked(self, park: Park, plan: Plan) -> Bool {
+  @chalked.has(Chalking(park, plan))
+}
+
+pub fn Notebook.record_chalk(edit self, park: Park, plan: Plan) {
+  claim every where_won: Park {
+    every dug: Plan {
+      @was_chalked(where_won, dug)
+        == ((old self).was_chalked(where_won, dug)
+          or (where_won == park and dug.has_channels_of(plan)))
+    }
   }
 
-  claim identical(self, Notebook { ..old self, won: @won })
+  claim identical(self, Notebook { ..old self, chalked: @chalked })
 
-  if not @has_won(park) { @won.push(park.name) }
+  if not @was_chalked(park, plan) { @chalked.push(Chalking(park, plan)) }
+}
+
+pub fn Notebook.record_win(edit self, park: Park, plan: Plan) {
+  spec before = old self
+  spec is_gold = before.star(park) == :gold or not before.was_chalked(park, plan)
+  claim @star(park) == if is_gold { Star.gold } else { Star.silver }
+  claim every other: Park { other == park or @star(other) == before.star(other) }
+  claim identical(self, Notebook { ..old self, won: @won, won_with_help: @won_with_help })
+
+  // Whatever the rule says, a gold star is never lost or turned silver.
+  claim every other: Park {
+    if before.star(other) == :gold { @star(other) == :gold }
+  }
+
+  if not @was_chalked(park, plan) {
+    if @star(park) != :gold { @won.push(park.name) }
+  } else if @star(park) is none {
+    @won_with_help.push(park.name)
+  }
 }

@@ -1,6 +1,6 @@
 import ./geyser { order_of }
 import ./ground { Ground, Rock }
-import ./helpers { solution, square }
+import ./helpers { setup_with, solution, square }
 import ./landscaping
 import ./stroke
 
@@ -56,6 +56,10 @@ test "a park whose routes are damaged is as new, and nothing else is lost" (
     + "}, "
     + `"won": `
     + json.encode(intact.won)
+    + `, "won_with_help": `
+    + json.encode(intact.won_with_help)
+    + `, "chalked": `
+    + json.encode(intact.chalked)
     + `, "design": `
     + json.encode(intact.design)
     + "}"
@@ -161,6 +165,8 @@ expect read(each("\{}", json.encode(Notebook {}))) == Notebook {}
 test "any one part that can be read is enough for a rescue" {
   part = each(
     `"won": [7, "drought"]`,
+    `"won_with_help": [7, "drought"]`,
+    `"chalked": [7, {"park": "drought", "small": [], "big": []}]`,
     `"routes": {"drought": [4, "U"]}`,
     `"routes": {"opening_day": []}, "won": 7`,
     `"design": {"flow": 3}`,
@@ -170,4 +176,30 @@ test "any one part that can be read is enough for a rescue" {
   )
 
   expect read("\{{part}}") is some(found) and found != Notebook {}
+}
+
+test "every plan that was chalked earns silver, in its own park, whichever channel was dug first" {
+  (first, second) = ("UUULLLLUUU", "LLUUULLUUU")
+  var notebook = Notebook {}
+  for pip in [first, second, first] {
+    notebook.record_chalk(:opening_day, setup_with(:opening_day, [pip, "RRURUUUURU"]).plan)
+  }
+
+  expect notebook.chalked.size == 2 and notebook.star(:opening_day) is none
+  traced = setup_with(:opening_day, ["RRURUUUURU", each(first, second)]).plan
+  notebook.record_win(:opening_day, traced)
+  notebook.record_win(:your_own, traced)
+  expect notebook.star(:opening_day) == :silver and notebook.star(:your_own) == :gold
+}
+
+test "a route that leads nowhere doesn't turn a chalked plan into the player's own" {
+  var notebook = Notebook {}
+  notebook.record_chalk(:your_own, setup_with(:your_own, ["LLLUUUUUU"]).plan)
+  notebook.record_win(:your_own, setup_with(:your_own, ["R", "LLLUUUUUU"]).plan)
+  expect notebook.star(:your_own) == :silver
+}
+
+test "damage to the silver stars or the chalked plans costs no gold star" {
+  found = read(`{"won": ["drought"], "won_with_help": 7, "chalked": [{"park": 7}]}`)
+  expect found?.star(:drought) == :gold
 }

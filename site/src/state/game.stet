@@ -7,8 +7,9 @@ import widgets/toasts
 import ../rules/basin { Flow }
 import ../rules/ground { Rock, Square }
 import ../rules/landscaping
-import ../rules/notebook { Notebook }
+import ../rules/notebook { Notebook, Star }
 import ../rules/parks { Park }
+import ../rules/plan { Plan }
 import ../rules/promise { Round }
 import ../rules/stroke { Stroke }
 import ../rules/trial { Setup, Trial }
@@ -50,7 +51,7 @@ task report_unreadable_save {
   _ = await toasts.show_with_button(notice, "OK", kind: :warning, duration: 0s)
 }
 
-pub fn has_won(which: Park) -> Bool { @saved.value.has_won(which) }
+pub fn star(which: Park) -> Star? { @saved.value.star(which) }
 
 pub fn open(chosen: Park) {
   if chosen == @park { return }
@@ -73,8 +74,13 @@ fn forget_edits() {
 // The clock calls this at closing time.
 pub fn close_park() {
   if @trial.verdict != :kept { return }
+  (here, plan) = (@park, @setup.plan)
+  @saved.change(it => it.record_win(here, plan))
+}
+
+pub fn record_chalk(plan: Plan) {
   here = @park
-  @saved.change(it => it.record_win(here))
+  @saved.change(it => it.record_chalk(here, plan))
 }
 
 // Returns false if there's nothing to dig from there.

@@ -94,7 +94,7 @@ test "a star that's won in another tab costs no stroke here, and nothing that ca
 // Each kind of thing that another tab can save.
 fn saves(known: Notebook) -> List<Notebook> {
   var starred = copy known, dug_here = copy known, dug_there = copy known
-  starred.record_win(:your_own)
+  starred.record_win(:your_own, known.setup(:your_own).plan)
   dug_here.routes["your_own"] = ["U"]
   dug_there.routes["drought"] = ["U"]
   design = known.design.map(it => Design { ..it, flow: 3 })

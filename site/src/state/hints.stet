@@ -32,7 +32,11 @@ action think(asked: Setup) {
   @latest = await worker.run(() => Answer(asked)) else Answer(asked)
 }
 
-pub fn show_plan() { @is_chalked = @shown?.offer is not none }
+pub fn show_plan() {
+  offer = @shown?.offer else return
+  game.record_chalk(offer.plan)
+  @is_chalked = true
+}
 
 pub fn dig_plan() {
   if @chalked is some(offer) { game.accept_offer(offer) }

@@ -18,7 +18,7 @@ pub live basin = game.trial.day.basins[@minute]
 pub live can_play = Geyser.all.any(geyser => game.setup.plan.is_connected(geyser))
 
 // Nobody is told that the promise was kept without getting the park's star.
-tested claim if @is_over and game.trial.verdict == :kept { game.has_won(game.park) }
+tested claim if @is_over and game.trial.verdict == :kept { game.star(game.park) is not none }
 
 // Any change to the park makes it a different day, which starts again from dawn.
 task begin_new_day {

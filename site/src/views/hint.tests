@@ -1,4 +1,4 @@
-import test_tabs { BrowserTab, TestColor, css }
+import test_tabs { BrowserTab, TestColor, css, role }
 import ../helpers {
   answer, cold_path, color_at, color_of, consult, cutaway, dig, headline, open_game, pip_figures,
   point_at, wait_for_answer, winning_path,
@@ -127,4 +127,77 @@ test "all three steps can be taken with the keyboard, and the chalk is read out"
   expect pip_figures(tab)[1] == "7 embers"
   tab.press("tab")
   expect tab.is_focused("Ask the ranger")
+}
+
+const detour_path = [(7, 3), (3, 3), (3, 0)]
+
+fn stars(tab: BrowserTab) -> List<Text> {
+  ["solved", "solved with help"].filter(it => tab.count(role(:img, it)) == 1).map(it => Text(it))
+}
+
+fn win_by(tab: BrowserTab, path: [(Int, Int)]) {
+  tab.click("Start over")
+  dig(tab, path)
+  tab.click("Skip to closing time")
+  expect headline(tab) == "Promise kept!"
+}
+
+test "a traced plan earns silver, even after a reload, and any other win earns gold for good" {
+  set_time_limit(180s)
+  tab = open_game()
+  dig(tab, cold_path)
+  _ = consult(tab)
+  tab.click("Show me")
+  dig(tab, detour_path)
+  tab.reload()
+  tab.click("Skip to closing time")
+  expect tab.is_visible("All 12 eruptions came in order.") and tab.is_visible("Next park")
+  expect stars(tab) == ["solved with help"]
+  tab.reload()
+  expect stars(tab) == ["solved with help"] and tab.count(css(".won svg")) == 2
+
+  win_by(tab, winning_path)
+  expect stars(tab) == ["solved"] and tab.count(css(".won svg")) == 1
+  win_by(tab, [(7, 6)][..] + detour_path)
+  expect stars(tab) == ["solved"]
+}
+
+test "words alone cost nothing" {
+  tab = open_game()
+  dig(tab, cold_path)
+  _ = consult(tab)
+  dig(tab, detour_path)
+  tab.click("Skip to closing time")
+  expect stars(tab) == ["solved"]
+}
+
+test "a plan that was chalked in one tab, and dug by the ranger, earns silver in another" {
+  set_time_limit(120s)
+  (first, second) = (open_game(), open_game())
+  _ = consult(first)
+  words = consult(second)
+  first.click("Show me")
+  expect answer(second) == words and second.is_visible("Show me")
+  first.click("Dig it for me")
+  expect answer(second) == ""
+  second.click("Skip to closing time")
+  expect stars(first) == ["solved with help"] and stars(second) == ["solved with help"]
+}
+
+test "a star that was saved before there was silver is gold" {
+  tab = open_game()
+  tab.store(:local, "notebook", `{"won": ["drought"]}`)
+  tab.reload()
+  expect stars(tab) == ["solved"]
+}
+
+test "a chalked plan earns silver even when nothing can be saved" {
+  tab = open_game()
+  tab.set_storage_full(true)
+  tab.press("h")
+  _ = wait_for_answer(tab)
+  tab.focus("Show me")
+  for _ in 0..2 { tab.press("enter") }
+  tab.press("s")
+  expect stars(tab) == ["solved with help"]
 }
