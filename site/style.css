@@ -143,9 +143,9 @@ canvas { display: block; width: 100% }
 .bead.for-big { width: 1.7rem; background: #c9a2f2 }
 
 /* It has room for its longest words, so that the panels below stay still. */
-.report { grid-area: report; min-height: 11.6rem; display: flex; flex-direction: column; gap: 0.4rem }
-.report .tip { padding-top: 0.4rem; border-top: 1px dashed #0003; font-style: italic }
-.report > [role=status] { flex: 1 }
+.report { grid-area: report; min-height: 12.25rem; display: flex; flex-direction: column; gap: 0.4rem }
+.report .tip { margin: 0; padding-top: 0.4rem; border-top: 1px dashed #0003; font-style: italic }
+.report > [role=status] { flex: 1; min-height: 4.5rem }
 .report.mood-good { background: #e2f3d3; box-shadow: 0 0 0 2px #5d9443; color: #24511a }
 .report.mood-bad { background: #fde6df; box-shadow: 0 0 0 1px #e0a093; color: #9c2a1e }
 
@@ -183,6 +183,23 @@ canvas { display: block; width: 100% }
   .controls .play { flex: 1; padding-inline: 0 }
   .controls input { order: 1; flex-basis: 90% }
   .geyser { padding-inline: 0.55rem; font-size: 0.8rem }
+
+  /* The ranger's answer has to fit on the screen with the cutaway and the verdict. So what's above it
+     is packed closer, it takes the tip's place, and "Next park" goes beside the verdict. */
+  .page { padding-top: 0 }
+  [role=tablist] { margin-bottom: 0.4rem }
+  [role=tab] { min-height: 2.75rem }
+  .park { gap: 0.4rem }
+  .sign { padding-block: 0.6rem }
+  .round { margin-block: 0.25rem }
+  .report { min-height: 10rem; display: grid; grid-template: 1fr / 1fr auto; gap: 0.25rem 0; padding-block: 0.4rem; line-height: 1.25 }
+  .report > [role=status] { min-height: 3.45rem }
+  .report h2 { margin: 0; line-height: 1.25 }
+  .report p { line-height: inherit }
+  .report > button { align-self: center }
+  .report .tip, .hint { grid-column: 1 / -1 }
+  .report .tip, .hint.open .answer { padding-top: 0.25rem }
+  .report:has(.hint.open) .tip { display: none }
 }
 
 dialog.help { width: min(50rem, 100vw - 1.5rem); max-width: none; background: var(--paper) }

@@ -1,6 +1,9 @@
 import json
 import test_tabs { BrowserTab, css, open_blank_tab }
-import ./helpers { color_of, cutaway, dig, hasty_path, headline, hold, open_game, winning_path }
+import ./helpers {
+  answer, cold_path, color_of, consult, cutaway, dig, hasty_path, headline, hold, open_game,
+  thinking, wait_for_answer, winning_path,
+}
 import ./rules/notebook { Notebook }
 
 with test_tabs
@@ -76,6 +79,61 @@ test "a phone's verdict stays where it is as Play turns to Pause and Replay" {
     tab.click(button)
     expect tab.bounding_box(css(".report")).y == top
   }
+}
+
+// Nothing has been scrolled, and the ranger's help is under the verdict and still on the screen.
+fn shows_help_too(tab: BrowserTab) -> Bool {
+  help = tab.bounding_box(css(".hint"))
+  tab.bounding_box(css(".masthead")).y >= 0.0
+    and shows_cutaway_and_verdict(tab)
+    and help.y + help.height <= 844.0
+    and not tab.overflows_horizontally(css("html"))
+}
+
+test "a phone shows each step of the ranger's help with the whole cutaway, which stays still" {
+  set_time_limit(120s)
+  tab = open_phone(each(true, false))
+  before = tab.bounding_box(cutaway)
+  dig(tab, cold_path)
+  tab.click("Ask the ranger")
+  expect answer(tab) == thinking and shows_help_too(tab) and tab.bounding_box(cutaway) == before
+  expect wait_for_answer(tab).starts_with("Try a detour")
+  for button in ["Skip to closing time", "Show me", "Start over", "Dig it for me", "Undo"] {
+    tab.click(button)
+    expect shows_help_too(tab) and tab.bounding_box(cutaway) == before
+  }
+}
+
+test "each of the ranger's parks has room on a phone for a plan of two channels" {
+  set_time_limit(180s)
+  tab = open_phone(true)
+  dig(tab, [(11, 0), (7, 6)])
+  for park in Park.all[..7] {
+    tab.click(park.title)
+    expect shows_help_too(tab)
+    expect consult(tab).starts_with("Try a new plan.") and shows_help_too(tab)
+  }
+}
+
+test "the park with the tallest sign has room on a phone for a plan beside Next park" {
+  set_time_limit(120s)
+  tab = open_phone(true)
+  tab.click("Long Way Round")
+  _ = consult(tab)
+  tab.click("Show me")
+  tab.store(:local, "notebook", `{"routes": {"long_way": ["UUURRUUURRRRR", "RUURRRRRRRRRRUURUU"]}}`)
+  tab.click("Skip to closing time")
+  expect tab.is_visible("Next park") and tab.is_visible("Dig it for me") and shows_help_too(tab)
+}
+
+test "How to play explains asking the ranger, and the two stars" {
+  tab = open_game()
+  tab.click("How to play")
+  for words in ["press H", "Show me", "Dig it for me", "silver star", "gold"] {
+    expect tab.has_text(css("dialog"), words)
+  }
+
+  expect tab.has_text(css(".shortcuts"), "Ask the ranger")
 }
 
 test "random clicks and keys don't break the page, or unbalance the ledger" {

@@ -10,7 +10,7 @@ pub view Help(on.close) {
   <Dialog class="help" aria-label="Field guide" on.close={on.close()}>
     <h2 tabindex="-1" autofocus>"Field guide"</h2>
     <div class="columns">
-      <div><HowGeysersWork/></div>
+      <div><HowGeysersWork/><HowToAsk/></div>
       <div><HowToDig/><shortcuts.Sheet commands={commands.commands}/></div>
     </div>
     <footer><button class="primary" on.click={on.close()}>"Back to the park"</button></footer>
@@ -51,5 +51,19 @@ view HowToDig() {
   <p>
     <b>"With a keyboard, "</b>
     "tab to the ground and use the arrows. Space puts the spade down, and lifts it again."
+  </p>
+}
+
+view HowToAsk() {
+  <p>
+    <b>"Stuck? Ask the ranger, "</b>
+    "or press H. A plan comes in words first, which cost nothing. "
+    "“Show me” chalks it, with a ring on each square that’s still to dig. "
+    "Then trace it, or press “Dig it for me”."
+  </p>
+  <p>
+    <b>"Stars. "</b>
+    "Winning with a plan that was chalked earns a half-filled silver star, “solved with help”. "
+    "Any other win earns a gold one, which replaces it."
   </p>
 }
