@@ -3,6 +3,7 @@
 import ./channel { barrels_per_square }
 import ./detour
 import ./geyser { Geyser }
+import ./ground { Square }
 import ./plan { Plan }
 import ./replanning
 import ./survey { Survey }
@@ -17,8 +18,25 @@ pub type Answer {
   // The park as it would be with the ranger's channels.
   pub readonly offer: Setup? = none,
 }
+  // Any plan on offer keeps the promise of the park that was asked about. It can be dug, as every
+  // Plan can.
+  claim if @offer is some(offer) {
+    Trial(offer).verdict == :kept
+      and offer.plan.ground == @asked.plan.ground
+      and offer.flow == @asked.flow
+      and offer.round == @asked.round
+  }
+  claim (@offer is not none) == (@advice is :detour(_) | :larger_plan)
 
 pub fn Answer.new(asked: Setup) -> Answer {
+  claim result.asked == asked
+  claim (result.advice == :will_do) == (Trial(asked).verdict == :kept)
+
+  // A geyser is never called walled off on a guess.
+  claim if result.advice is :walled_off(geyser) {
+    asked.round.has(geyser) and walls.is_out_of_reach(asked.plan.ground, geyser)
+  }
+
   if Trial(asked).verdict == :kept { return Answer { asked, advice: :will_do } }
 
   survey = Survey(asked)
@@ -44,6 +62,8 @@ fn larger_plan(survey: Survey, dug: Plan) -> Plan? {
 }
 
 fn offering(asked: Setup, advice: Advice, plan: Plan) -> Answer {
+  proved require advice is :detour(_) | :larger_plan
+
   offer = Setup { ..asked, plan }
   if plan.ground != asked.plan.ground or Trial(offer).verdict != :kept {
     panic("the search proposed a plan that doesn't keep the promise")
@@ -55,6 +75,17 @@ fn offering(asked: Setup, advice: Advice, plan: Plan) -> Answer {
 // Whether it still applies. A plan lasts until it has been dug, and anything else until a route
 // changes.
 pub fn Answer.stands(self, now: Setup) -> Bool {
+  // A plan that still stands is for the park as it now is.
+  claim if result and @offer is some(offer) {
+    offer.flow == now.flow
+      and offer.round == now.round
+      and offer.plan.ground.spring == now.plan.ground.spring
+      and offer.plan.ground.vents == now.plan.ground.vents
+      and every square: Square {
+        offer.plan.ground.rock_at(square) == now.plan.ground.rock_at(square)
+      }
+  }
+
   if not now.is_same_park(@asked) { return false }
   offer = @offer else return now.plan.routes == @asked.plan.routes
   not now.plan.has_channels_of(offer.plan)

@@ -2,7 +2,7 @@
 import ./channel { Embers }
 import ./geyser { Geyser }
 import ./ground { Square }
-import ./plan { Plan }
+import ./plan { Plan, Slot }
 import ./survey { Survey }
 
 pub const longest_detour = 6
@@ -12,6 +12,13 @@ pub data Detour { geyser: Geyser, plan: Plan }
 
 // Gives a winning detour with the fewest squares, if there is one.
 pub fn shortest(survey: Survey, plan: Plan) -> Detour? {
+  // The other route stays, whether or not it's finished.
+  claim every slot: Slot {
+    if result is some(found) and not plan.leads_to(slot, found.geyser) {
+      found.plan.routes[slot] == plan.routes[slot]
+    }
+  }
+
   for size in 0..=longest_detour {
     for geyser in Geyser.all {
       slot = plan.slot_of(geyser) else continue

@@ -57,6 +57,11 @@ pub fn Plan.slot_of(self, geyser: Geyser) -> Slot? {
 
 // The squares of a geyser's channel. There are none until it's connected.
 pub fn Plan.route_to(self, geyser: Geyser) -> List<Square> {
+  claim result.is_empty() == not @is_connected(geyser)
+  claim every slot: Slot {
+    if @leads_to(slot, geyser) { result == @routes[slot] }
+  }
+
   slot = @slot_of(geyser) else return []
   @routes[slot]
 }

@@ -20,6 +20,8 @@ pub live marks = @chalked.map(offer => sketch.marks(offer.plan, game.setup.plan)
 pub live struck_out = @chalked.map(offer => sketch.struck_out(offer.plan, game.setup.plan)) else []
 
 pub fn ask() {
+  claim never uses game.save
+
   if game.digging is not none { return }
   dismiss()
   think(game.settled)
@@ -29,10 +31,14 @@ pub fn ask() {
 action think(asked: Setup) {
   restart if running
 
+  claim never uses game.save
+
   @latest = await worker.run(() => Answer(asked)) else Answer(asked)
 }
 
 pub fn show_plan() {
+  claim never uses game.save
+
   offer = @shown?.offer else return
   game.record_chalk(offer.plan)
   @is_chalked = true
@@ -43,6 +49,8 @@ pub fn dig_plan() {
 }
 
 pub fn dismiss() {
+  claim never uses game.save
+
   think.stop()
   @latest = none
   @is_chalked = false
