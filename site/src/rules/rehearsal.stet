@@ -27,12 +27,7 @@ fn Boiler.new(squares: [Embers]) -> Boiler {
   claim result.room == 10 * squares.size and result.water == 0 and result.heat == 0
 
   var warming: List<Int> = [0]
-  for i, embers in squares {
-    invariant warming.size == i + 1
-    invariant every k in 0..=i { warming[k] == 20 * squares[..k].sum(it => Int(it)) }
-
-    warming.push(warming[i] + embers * heat_per_ember)
-  }
+  for i, embers in squares { warming.push(warming[i] + embers * heat_per_ember) }
 
   Boiler { warming, room: squares.size * barrels_per_square }
 }
@@ -151,7 +146,6 @@ proof fn a_slip_is_final(round: Round, whole_day: Day, minute: Int, seen: [Geyse
   require promise.judge(round, seen) is :out_of_turn(_)
   claim promise.judge(round, seen_before(whole_day, 721)) != :kept
 
-  prove whole_day.basins[180..721] == whole_day.basins[180..minute] + whole_day.basins[minute..721]
   prove seen_before(whole_day, 721)
     == seen + whole_day.basins[minute..721].filter_map(basin => basin.fired)
 }

@@ -13,11 +13,7 @@ pub fn is_walled_off(ground: Ground, geyser: Geyser) -> Bool {
   claim if result { is_out_of_reach(ground, geyser) }
 
   var reached: List<Square> = [ground.spring]
-  while next_square(ground, reached) is some(square) {
-    invariant reached.has(ground.spring)
-
-    reached.push(square)
-  }
+  while next_square(ground, reached) is some(square) { reached.push(square) }
 
   prove every plan: Plan {
     if plan.ground == ground { reached.has(plan.tip(0)) and reached.has(plan.tip(1)) }
@@ -60,8 +56,5 @@ proof fn stays_within(plan: Plan, slot: Slot, reached: [Square], length: Size) {
   require every square: Square { not is_next(plan.ground, reached, square) }
   claim length == 0 or reached.has(plan.routes[slot][length - 1])
 
-  if length > 0 {
-    stays_within(plan, slot, reached, length - 1)
-    prove not is_next(plan.ground, reached, plan.routes[slot][length - 1])
-  }
+  if length > 0 { stays_within(plan, slot, reached, length - 1) }
 }
