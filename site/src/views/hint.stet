@@ -36,10 +36,12 @@ pub view Hint() {
   </div>
 }
 
-// Both steps are one button, so that it keeps the focus. A double click takes only the first.
+// Both steps are one button, so that it keeps the focus. A double click or a held key takes only
+// the first.
 view NextStep() {
   <button
     class="primary"
+    on.keydown.enter={if event.repeat { event.prevent_default() }}
     on.click={
       if hints.chalked is none {
         hints.show_plan()

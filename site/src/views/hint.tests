@@ -110,6 +110,15 @@ test "a double click on Show me doesn't dig" {
   expect tab.is_visible("Dig it for me") and pip_figures(tab).is_empty()
 }
 
+test "holding Enter on Show me doesn't dig" {
+  tab = open_game()
+  _ = consult(tab)
+  tab.focus("Show me")
+  for _ in 0..3 { tab.key_down("enter") }
+  tab.key_up("enter")
+  expect tab.is_visible("Dig it for me") and pip_figures(tab).is_empty()
+}
+
 test "all three steps can be taken with the keyboard, and the chalk is read out" {
   tab = open_game()
   dig(tab, cold_path)
