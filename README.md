@@ -18,7 +18,7 @@ It's a web page, written in Stet, whose pages are experimental. It has only been
 - **Start over** puts the channels back as the park began, which in Your Park fills them all in. It never changes the rocks, the flow or the promise, and doesn't ask.
 - **Reset the park,** in Your Park alone, also puts back the rocks, flow and promise that it began with. It asks first, and changes nothing until you confirm. Each of these two is one step for Undo, costs no star, and is disabled when it would change nothing.
 
-Your channels and stars are saved in the browser, each stroke as it ends. The browser asks before you leave in the middle of one, or after a save has failed. Undo goes back to when you opened the park, or to when another tab last changed it.
+Your channels, your stars and which plans have been chalked are saved in the browser, each stroke as it ends. The browser asks before you leave in the middle of one, or after a save has failed. Undo goes back to when you opened the park, or to when another tab last changed it.
 
 If part of what's saved can't be read, only that part is lost, and your own park's flow or promise goes back to what it began with. If none of it can be read, whether or not it's JSON, a fresh game starts and a notice says so. The notice stays until you dismiss it or the fresh game is first saved. That save keeps the old text in the browser's storage as "notebook.unread", and until then a reload shows the notice again.
 
@@ -45,6 +45,14 @@ Asking does nothing during a stroke, and doesn't pause or restart the day. The s
 A plan gives the figures of each channel that it changes. It stays while you dig, undo or start over, and goes when the channels match it. An answer without a plan, or one that's still being thought about, goes when a channel changes. Every answer goes when it's dismissed or asked for again, on a reload, when another park is opened, and when the rocks, flow or promise change.
 
 Any plan on offer can be dug, and keeps the promise of the park as it now is. Of all this, only "Dig it for me" changes a channel. It makes both channels exactly the plan's, as one step for Undo.
+
+The ticket left these open, and they were decided so:
+
+- A route that leads nowhere holds no water, so it's ignored in deciding whether the channels match a plan, and whether a star is silver. A detour keeps out of it, and a larger plan replaces it.
+- A larger plan digs no new channel to a geyser that the promise leaves out. If it takes one away, it says "Old Thunder’s would be filled in.", after "Keep Pip’s channel." or "Try a new plan.", and the chalk crosses it out.
+- If either channel could be kept, Pip's is. If both geysers are walled off, the first that's promised of Pip and Old Thunder is named. A geyser that can be reached only through the other's vent is walled off.
+- In Your Park, a plan that was chalked still earns silver after the rocks, flow or promise have changed.
+- On a phone, the answer takes the place of the park's tip.
 
 ## What's proved
 
@@ -73,6 +81,15 @@ These hold for any ground, channels, flow and promise.
 - The spade follows the pointer to the next square, or back along its channel. However far the pointer jumps, nothing behind the spade is filled in unless it lands on that channel or the spring. A detour that rejoins the old course keeps as much of it as can still be dug.
 - No square is two things at once. A new rock cuts short the channel that it's put on, just before that square, and leaves the other alone.
 
+**Asking the ranger** (answer, detour, rehearsal and walls, and site/src/state/hints.stet)
+
+- The ranger says that the channels will do just when they keep the promise.
+- Any plan on offer obeys the rules of digging, and keeps the promise of the park that was asked about. That's checked on every call, by running the plan's whole day. An answer with a plan stands only while the rocks, flow and promise are the same.
+- A detour leaves the other route as it is.
+- The quick rehearsal that the searches use comes to the same verdict as the whole day. What the searches try is only tested.
+- A geyser is called walled off only if it's promised, and no channel that could be dug reaches it.
+- Asking, thinking, "Show me" and dismissing never call the function that saves a change to the park.
+
 **Starting over** (parks, and site/src/app.stet)
 
 - Starting over never changes a park's rocks, flow or promise. In every park but Opening Day, it leaves nothing dug.
@@ -83,9 +100,10 @@ These hold for any ground, channels, flow and promise.
 - On the same ground, the steps that are saved for the channels read back as the same channels.
 - Nothing that's saved can move a spring or a vent, or change the rocks, flow or promise of a ranger's park.
 - Recording a park keeps those steps, and your own park's rocks, flow and promise. Opening it reads them back.
-- Recording a park's channels costs no star, and nothing of another park's. Recording a star adds just that star.
+- Recording a park's channels costs no star, no chalked plan, and nothing of another park's. Recording a chalked plan adds just that plan.
+- Recording a win changes just that park's star. It's silver if those channels were chalked there and the park has no gold star, and otherwise gold. So nothing that's recorded loses a gold star, or turns it silver.
 
-Apart from that question, the proofs stop at site/src/rules. They don't cover which values the page hands to the rules, or how it draws their answers. They're about calls that return, and only the ranger's report and writing out the steps are also proved never to panic. Elsewhere, any index or sum that isn't proved safe is checked at run time.
+Apart from that question and what asking never calls, the proofs stop at site/src/rules. They don't cover which values the page hands to the rules, or how it draws their answers. They're about calls that return, and only the ranger's report and writing out the steps are also proved never to panic. Elsewhere, any index or sum that isn't proved safe is checked at run time.
 
 ## What's only tested
 
@@ -94,13 +112,18 @@ Apart from that question, the proofs stop at site/src/rules. They don't cover wh
 - Writing and reading the saved JSON, and rescuing what's left of a damaged one. Generated edits to every park are saved and read back.
 - When the notice about an unreadable save shows and goes.
 - That Start over brings back Opening Day's own channel, what a reset puts back, and when each button is disabled.
-- That a star is given for a kept promise at 18:00, and only then.
+- That a star is given for a kept promise at 18:00, and only then, and that "Show me" records its plan.
+- That a detour has six squares at most, is found if there is one, and has the fewest. It's compared with a slow model that digs every detour.
+- That each of the ranger's parks gets a plan, that a wall is noticed, and that the answer doesn't depend on which channel was dug first.
+- The answer's words and figures, when it goes, what's chalked, and what "Dig it for me" digs.
 - Which square a press lands on. One in the sky lands on none.
 - Dragging, touch, the keyboard, undo, the workshop's controls, two tabs at once, and asking before unsaved work is left.
 - What the page shows: its figures, including "pace alone" and the clock, the ranger's advice and other words, and sampled pixels of the cutaway and the chart.
-- That at 390 by 844 each park's verdict is on the screen with the cutaway, which stays still. A shorter screen, or a long promise in Your Park, can take a little scrolling.
+- That at 390 by 844 each park's verdict is on the screen with the cutaway, which stays still, and in the ranger's parks so are the answer and its buttons. A shorter screen, or a long promise in Your Park, can take a little scrolling.
 
 A day is also compared with a plain model on generated channels, in case the claims and the code share a mistake.
+
+The ranger's ten seconds were measured by hand. The slowest of 900 generated parks took about 1.4 seconds in Chromium on a desktop machine, and no phone has been timed. The search for a larger plan stops after a fixed number of steps, so that its answer is the same everywhere, and can miss one: it missed 5 of the 335 generated parks that it or a far longer search could solve. It runs in a worker. If that can't be loaded, the page stands still while the ranger thinks.
 
 The sound is only tested to play without an error. Its level has been measured in Chromium, where neither geyser is silent or clips, but nobody has listened to it.
 
