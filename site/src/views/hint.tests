@@ -114,7 +114,8 @@ test "holding Enter on Show me doesn't dig" {
   tab = open_game()
   _ = consult(tab)
   tab.focus("Show me")
-  for _ in 0..3 { tab.key_down("enter") }
+  tab.key_down("enter")
+  tab.key_repeat("enter")
   tab.key_up("enter")
   expect tab.is_visible("Dig it for me") and pip_figures(tab).is_empty()
 }
