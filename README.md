@@ -8,6 +8,10 @@ It's a web page, written in Stet, whose pages are experimental. It has only been
     stet test           # the page's tests need Chromium
     stet prove
 
+## An open question
+
+Should a plan stay, marked as spoiled, when a change to Your Park blocks it or makes it lose? The ticket that lets a plan outlast such changes makes no exception, but any plan on offer has to be one that can be dug and keeps the promise. So for now a spoiled plan goes, without a word, and Undo doesn't bring it back.
+
 ## How to play
 
 - **Drag from the spring to a geyser** to dig a channel, and backward to fill it in. For a detour, drag away from the middle of a channel and rejoin it nearer the geyser. The arrow keys and Space dig too, and "How to play" lists the shortcuts. A finished channel changes only if you press on it, or set off from the spring straight along its first square. There's room for two channels, so a third takes the place of the shorter one that leads nowhere.
@@ -39,18 +43,23 @@ Asking does nothing during a stroke, and doesn't pause or restart the day. The s
 
 1. The channels will do as they are.
 2. A detour, which replaces one stretch of one finished channel by six squares at most, and leaves the other channel alone. If any wins, the ranger offers one with the fewest squares.
-3. A larger plan, which keeps a finished channel if the ranger finds one that does. The ranger's seven parks always get a plan.
-4. In Your Park, that rock walls a promised geyser off, or else that the ranger couldn't find a way. The second doesn't mean that there is none.
+3. A larger plan, which keeps a finished channel if the ranger finds one that does. If either could be kept, Pip's is. The ranger's seven parks always get a plan.
+4. In Your Park, that rock walls a promised geyser off, or else that the ranger couldn't find a way. The second doesn't mean that there is none. A geyser that can be reached only through the other's vent is walled off. If both are walled off, the first that's promised of Pip and Old Thunder is named.
 
-A plan gives the figures of each channel that it changes. It stays while you dig, undo or start over, and goes when the channels match it. An answer without a plan, or one that's still being thought about, goes when a channel changes. Every answer goes when it's dismissed or asked for again, on a reload, when another park is opened, and when the rocks, flow or promise change.
+These always hold:
 
-Any plan on offer can be dug, and keeps the promise of the park as it now is. Of all this, only "Dig it for me" changes a channel. It makes both channels exactly the plan's, as one step for Undo.
+- Any plan on offer can be dug, and keeps the promise of the park as it now is.
+- Of all this, only "Dig it for me" changes a channel. It makes both channels exactly the plan's, as one step for Undo, and never changes the rocks, the flow or the promise.
+- A plan's barrels and embers are those that its channels show once they're dug.
 
-The ticket left these open, and they were decided so:
+A plan gives the figures of each channel that it changed when it was asked for. It stays while you dig, undo or start over, and goes when the channels match it.
 
-- A route that leads nowhere holds no water, so it's ignored in deciding whether the channels match a plan, and whether a star is silver. A detour keeps out of it, and a larger plan replaces it.
+A plan also stays when the rocks, flow or promise change, whether by hand, by Undo or Redo, by a reset or in another tab. It's the same plan at the same step, and the ranger doesn't think again. Its words stay too, except that its embers follow the magma. But it goes if a rock is put on one of its channels, or if it would no longer keep the promise.
+
+An answer without a plan, or one that's still being thought about, goes when a channel, the rocks, the flow or the promise change. Every answer goes when it's dismissed or asked for again, on a reload, and when another park is opened. Undo doesn't bring back one that has gone.
+
+- A route that leads nowhere holds no water, so it's ignored in deciding whether the channels match a plan, and whether a star is silver. A detour keeps out of it, and a larger plan replaces it. A rock that's put on it cuts it short in a detour's plan too, and the plan stays.
 - A larger plan digs no new channel to a geyser that the promise leaves out. If it takes one away, it says "Old Thunder’s would be filled in.", after "Keep Pip’s channel." or "Try a new plan.", and the chalk crosses it out.
-- If either channel could be kept, Pip's is. If both geysers are walled off, the first that's promised of Pip and Old Thunder is named. A geyser that can be reached only through the other's vent is walled off.
 - In Your Park, a plan that was chalked still earns silver after the rocks, flow or promise have changed.
 - On a phone, the answer takes the place of the park's tip.
 
