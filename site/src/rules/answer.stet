@@ -6,6 +6,7 @@ import ./geyser { Geyser }
 import ./ground { Square }
 import ./plan { Plan }
 import ./replanning
+import ./steps
 import ./survey { Survey }
 import ./trial { Setup, Trial }
 import ./walls
@@ -15,21 +16,16 @@ pub type Advice = will_do | detour(Geyser) | larger_plan | walled_off(Geyser) | 
 pub type Answer {
   pub readonly asked: Setup,
   pub readonly advice: Advice,
-  // The park as it would be with the ranger's channels.
+  // The park as it would be with the ranger's channels. It may have been reshaped since `asked`.
   pub readonly offer: Setup? = none,
 }
-  // Any plan on offer keeps the promise of the park that was asked about. It can be dug, as every
-  // Plan can.
-  claim if @offer is some(offer) {
-    Trial(offer).verdict == :kept
-      and offer.plan.ground == @asked.plan.ground
-      and offer.flow == @asked.flow
-      and offer.round == @asked.round
-  }
+  // Any plan on offer keeps its park's promise. It can be dug, as every Plan can.
+  claim if @offer is some(offer) { Trial(offer).verdict == :kept }
   claim (@offer is not none) == (@advice is :detour(_) | :larger_plan)
 
 pub fn Answer.new(asked: Setup) -> Answer {
   claim result.asked == asked
+  claim if result.offer is some(offer) { offer.has_design_of(asked) }
   claim (result.advice == :will_do) == (Trial(asked).verdict == :kept)
 
   // A geyser is never called walled off on a guess.
@@ -72,23 +68,26 @@ fn offering(asked: Setup, advice: Advice, plan: Plan) -> Answer {
   Answer { asked, advice, offer }
 }
 
-// Whether it still applies. A plan lasts until it has been dug, and anything else until a route
-// changes.
-pub fn Answer.stands(self, now: Setup) -> Bool {
-  // A plan that still stands is for the park as it now is.
-  claim if result and @offer is some(offer) {
-    offer.flow == now.flow
-      and offer.round == now.round
-      and offer.plan.ground.spring == now.plan.ground.spring
-      and offer.plan.ground.vents == now.plan.ground.vents
-      and every square: Square {
-        offer.plan.ground.rock_at(square) == now.plan.ground.rock_at(square)
-      }
+// The answer as it applies to the park as it now is, if it still does. A plan lasts until it has
+// been dug, is blocked or would lose, and anything else until the park or a route changes.
+pub fn Answer.carried_to(self, now: Setup) -> Answer? {
+  // It's the same advice with the same channels, among the player's own rocks, flow and promise.
+  claim if result is some(carried) { carried.asked == @asked and carried.advice == @advice }
+  claim if result?.offer is some(offer) {
+    offer.has_design_of(now) and @offer is some(first) and offer.plan.has_channels_of(first.plan)
   }
 
-  if not now.is_same_park(@asked) { return false }
-  offer = @offer else return now.plan.routes == @asked.plan.routes
-  not now.plan.has_channels_of(offer.plan)
+  first = @offer else {
+    is_unchanged = now.is_same_park(@asked) and now.plan.routes == @asked.plan.routes
+    return if is_unchanged { self } else { none }
+  }
+
+  // Rock cuts a route short, which spoils the plan unless that route led nowhere.
+  plan = steps.to_plan(now.plan.ground, steps.of_plan(first.plan))
+  if not plan.has_channels_of(first.plan) or now.plan.has_channels_of(plan) { return none }
+  offer = Setup { ..now, plan }
+  if Trial(offer).verdict != :kept { return none }
+  Answer { ..self, offer }
 }
 
 pub fn Answer.words(self) -> Text {

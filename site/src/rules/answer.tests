@@ -1,9 +1,9 @@
 import random
 import ./geyser { order_of }
-import ./ground { Square }
+import ./ground { Rock, Square, all_squares }
 import ./helpers { setup_with, solution, square, with_winding_channels }
+import ./landscaping
 import ./parks { Park }
-import ./steps
 
 fn words_for(park: Park, routes: [Text]) -> Text { Answer(setup_with(park, routes)).words() }
 
@@ -95,4 +95,78 @@ test "a way that passes through the other vent is no way" {
 test "a park isn't called walled off because it's cold, or has room for just one channel" {
   expect Answer(own_park([], [])).words() == no_way
   expect Answer(own_park(own_magma, [square(6, 6), square(8, 6)])).words() == no_way
+}
+
+fn with_rock(setup: Setup, rock: Rock, at: Square) -> Setup {
+  Setup { ..setup, plan: landscaping.toggle_rock(setup.plan, rock, at) }
+}
+
+fn offered_routes(answer: Answer?) -> List<Text>? { steps.of_plan(try answer?.offer?.plan) }
+
+test "a plan outlasts just those rocks that neither block it nor make it lose" {
+  routes: List<Text> = each(["LLLUUUUUU", "RRRUUUUUU"], ["LLLU", ""])
+  answer = Answer(setup_with(:your_own, routes))
+  first = answer.offer else panic("there's no plan")
+  rock = each(Rock.all)
+  var kept = 0
+  for at in all_squares {
+    // This is what the rock would do to the plan if that had been dug already.
+    dug = with_rock(first, rock, at)
+    survives = dug.plan.routes == first.plan.routes and Trial(dug).verdict == :kept
+    carried = answer.carried_to(with_rock(answer.asked, rock, at))
+    expect carried?.offer == if survives { dug } else { none }
+    if survives { kept += 1 }
+  }
+
+  expect 0 < kept < all_squares.size
+}
+
+test "a plan outlasts just those flows and promises that it still keeps" {
+  answer = Answer(setup_with(:your_own, ["LLLUUUUUU", "RRRUUUUUU"]))
+  first = answer.offer else panic("there's no plan")
+  round = order_of(each("ssB", "sBs", "ssBssB", "ss", "ssBs"))
+  for flow in 1..=20 {
+    dug = Setup { ..first, flow, round }
+    carried = answer.carried_to(Setup { ..answer.asked, flow, round })
+    expect carried?.offer == if Trial(dug).verdict == :kept { dug } else { none }
+  }
+}
+
+test "a plan's words stay when a rock cuts the player's channel, which the plan would replace" {
+  answer = Answer(setup_with(:your_own, ["UUUUUULLL", "RRRUUUUUU"]))
+  cut = with_rock(answer.asked, :granite, square(7, 3))
+  expect not cut.plan.is_connected(:small)
+  expect answer.carried_to(cut)?.words() == answer.words()
+}
+
+test "a plan's first sentence doesn't follow the promise" {
+  hot = own_park(own_magma[..] + [square(11, 0), square(9, 0)], [])
+  plan = steps.to_plan(hot.plan.ground, ["LLLLUUUUUUR", "RRRUUUUUU"])
+  asked = Setup { ..hot, plan, round: order_of("ss") }
+  answer = Answer(asked)
+  expect answer.carried_to(Setup { ..asked, round: order_of("s") })?.words()
+    == "Keep Pip’s channel. Old Thunder’s would be filled in."
+  expect answer.carried_to(Setup { ..asked, round: order_of("sB") }) is none
+
+  // Cutting Old Thunder's channel leaves just the plan's.
+  expect answer.carried_to(with_rock(asked, :granite, square(10, 3))) is none
+}
+
+test "a rock on a route that leads nowhere cuts it short in the plan too, which stays" {
+  asked = Setup { ..setup_with(:your_own, ["LUUUUUULL", "RRRUU"]), round: order_of("s") }
+  answer = Answer(asked)
+  pip = offered_routes(answer)?.first() else panic("there's no plan")
+  expect answer.advice == :detour(:small) and offered_routes(answer) == [pip, "RRRUU"]
+
+  carried = answer.carried_to(with_rock(asked, :granite, square(10, 6)))
+  expect offered_routes(carried) == [pip, "RR"] and carried?.words() == answer.words()
+}
+
+test "an answer without a plan outlasts no change" {
+  asked = each(setup_with(:your_own, solution(:your_own)), own_park([], []))
+  answer = Answer(asked)
+  expect answer.offer is none and answer.carried_to(asked)?.words() == answer.words()
+  expect answer.carried_to(with_rock(asked, :granite, square(14, 0))) is none
+  expect answer.carried_to(Setup { ..asked, flow: 9 }) is none
+  expect answer.carried_to(Setup { ..asked, round: order_of("sBs") }) is none
 }

@@ -18,6 +18,11 @@ pub fn Setup.is_same_park(self, other: Setup) -> Bool {
     and @plan.ground.has_rocks_of(other.plan.ground)
 }
 
+// The same ground, flow and promise, right down to the order in which the rocks are saved.
+pub spec fn Setup.has_design_of(self, other: Setup) -> Bool {
+  @plan.ground == other.plan.ground and @flow == other.flow and @round == other.round
+}
+
 // The geysers that are in the promise, and that no channel reaches yet.
 pub fn Setup.waiting_geysers(self) -> List<Geyser> {
   claim every geyser: Geyser {

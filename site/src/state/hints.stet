@@ -9,10 +9,10 @@ var latest: Answer? = none
 var is_chalked = false
 
 // A plan outlasts a stroke that only passes through it, since that may yet be dropped.
-live is_stale = @latest is some(told)
-  and not told.stands(if told.offer is none { game.setup } else { game.settled })
+pub live shown: Answer? =
+  @latest?.carried_to(if @latest?.offer is none { game.setup } else { game.settled })
 
-pub live shown = if @is_stale { none } else { @latest }
+live is_stale = @latest is not none and @shown is none
 pub live is_thinking = think.running
 
 pub live chalked: Setup? = if @is_chalked { @shown?.offer } else { none }

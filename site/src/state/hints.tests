@@ -101,21 +101,25 @@ test "a plan outlasts digging, undoing and starting over, and goes once it has b
   expect answer(tab) == ""
 }
 
-test "a plan goes for good when the rocks, the flow or the promise change by any means" {
+test "a plan goes for good when a change of any kind blocks it, or makes it lose" {
   set_time_limit(180s)
   tab = open_own_park(["LLLUUUUUU", "RRRUUUUUU"])
   tab.click("Add a turn")
   tab.click("Undo")
   expect consult(tab) == own_detour
-  match each("flow", "promise", "rock", "redo", "another tab") {
+  match each("flow", "promise", "granite", "magma", "redo", "another tab") {
     "flow" => {
       tab.type("Spring’s flow", "11")
       tab.press("tab")
     }
     "promise" => tab.click("Remove a turn")
-    "rock" => {
+    "granite" => {
       tab.click("Granite")
-      dig(tab, [(0, 0)])
+      dig(tab, [(3, 2)])
+    }
+    "magma" => {
+      tab.click("Magma")
+      dig(tab, [(9, 3)])
     }
     "redo" => tab.click("Redo")
     else => store_park(tab, :your_own, Setup { ..setup_with(:your_own, []), flow: 11 })
@@ -124,6 +128,22 @@ test "a plan goes for good when the rocks, the flow or the promise change by any
   expect answer(tab) == ""
   tab.press("ctrl+z")
   expect answer(tab) == ""
+}
+
+test "a plan outlasts a rock in a far corner, Undo, Redo, a reset and another tab's change" {
+  set_time_limit(120s)
+  tab = open_own_park(["LLLUUUUUU", "RRRUUUUUU"])
+  expect consult(tab) == own_detour
+  tab.click("Granite")
+  dig(tab, [(0, 0)])
+  expect answer(tab) == own_detour
+  for button in ["Undo", "Redo", "Reset the park", "Reset"] {
+    tab.click(button)
+    expect answer(tab) == own_detour
+  }
+
+  store_park(tab, :your_own, Setup { ..setup_with(:your_own, []), flow: 5 })
+  expect tab.value("Spring’s flow") == "5" and answer(tab) == own_detour
 }
 
 test "a plan outlasts a reset that only fills in the channels" {

@@ -87,7 +87,7 @@ test "Dig it for me puts back a kept channel that has been changed since" {
     and saved_routes(tab, "three_cheers")?.first() == "LUUUUUU"
 }
 
-test "the chalk goes with its plan when the flow changes, and Undo doesn't bring it back" {
+test "the chalk goes with its plan at a flow where that would lose, and Undo doesn't bring it back" {
   set_time_limit(120s)
   tab = open_game()
   tab.click("Your Park")
