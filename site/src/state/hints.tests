@@ -81,6 +81,19 @@ test "a question that's still being thought about is dropped by any change, or b
   expect answer(tab) == ""
 }
 
+test "a question that's still being thought about is dropped when Your Park is reshaped" {
+  set_time_limit(120s)
+  tab = open_own_park(["LLLUUUUUU", "RRRUUUUUU"])
+  tab.click("Ask the ranger")
+  expect answer(tab) == thinking
+
+  // The plan that's on its way would win at this flow too.
+  tab.type("Spring’s flow", "5")
+  expect answer(tab) == ""
+  wait(1s)
+  expect answer(tab) == ""
+}
+
 test "a plan outlasts digging, undoing and starting over, and goes once it has been traced" {
   tab = open_game()
   dig(tab, cold_path)
