@@ -1,6 +1,6 @@
 // What the ranger tells a player who asks for help. The searches only propose, and a whole day's
 // trial decides.
-import ./channel { barrels_per_square }
+import ./channel { Embers, barrels_per_square }
 import ./detour
 import ./geyser { Geyser }
 import ./ground { Square }
@@ -73,8 +73,22 @@ fn offering(asked: Setup, advice: Advice, plan: Plan) -> Answer {
 pub fn Answer.carried_to(self, now: Setup) -> Answer? {
   // It's the same advice with the same channels, among the player's own rocks, flow and promise.
   claim if result is some(carried) { carried.asked == @asked and carried.advice == @advice }
+  claim if result is some(carried) { carried.opening() == @opening() }
   claim if result?.offer is some(offer) {
     offer.has_design_of(now) and @offer is some(first) and offer.plan.has_channels_of(first.plan)
+  }
+
+  // A plan isn't lost while it can be dug and wins, unless the channels already match it.
+  claim every moved: Setup {
+    if @offer is some(first)
+        and moved.has_design_of(now)
+        and moved.plan.ground.spring == first.plan.ground.spring
+        and moved.plan.ground.vents == first.plan.ground.vents
+        and moved.plan.routes == first.plan.routes
+        and Trial(moved).verdict == :kept
+        and not now.plan.has_channels_of(moved.plan) {
+      result?.offer == moved
+    }
   }
 
   first = @offer else {
@@ -123,6 +137,14 @@ fn Answer.keeps(self, geyser: Geyser) -> Bool {
 }
 
 fn figures(plan: Plan, geyser: Geyser) -> Text {
+  // They're the figures of the channel that the geyser has once the plan is dug.
+  claim every channel: List<Embers> {
+    if plan.gives(geyser, channel) and not channel.is_empty() {
+      passed = channel.sum(it => Int(it)).with_noun("ember", "embers")
+      result == "{geyser.title}’s would hold {10 * channel.size} barrels and pass {passed}."
+    }
+  }
+
   squares = plan.embers_along(geyser)
   if squares.is_empty() { return "{geyser.title}’s would be filled in." }
   embers = squares.sum(it => Int(it)).with_noun("ember", "embers")

@@ -119,7 +119,12 @@ pub fn toggle_rock(rock: Rock, square: Square) {
   change_to(Setup { ..@settled, plan: landscaping.toggle_rock(@settled.plan, rock, square) })
 }
 
-pub fn accept_offer(offer: Setup) { change_to(offer) }
+pub fn accept_offer(offer: Setup) {
+  // "Dig it for me" never changes the rocks, the flow or the promise.
+  proved require offer.has_design_of(@settled)
+
+  change_to(offer)
+}
 
 pub fn set_round(round: Round) { change_to(Setup { ..@settled, round }) }
 
