@@ -90,10 +90,13 @@ These hold for any ground, channels, flow and promise.
 - The spade follows the pointer to the next square, or back along its channel. However far the pointer jumps, nothing behind the spade is filled in unless it lands on that channel or the spring. A detour that rejoins the old course keeps as much of it as can still be dug.
 - No square is two things at once. A new rock cuts short the channel that it's put on, just before that square, and leaves the other alone.
 
-**Asking the ranger** (answer, detour, rehearsal and walls, and site/src/state/hints.stet)
+**Asking the ranger** (answer, detour, rehearsal and walls, and hints and game in site/src/state)
 
 - The ranger says that the channels will do just when they keep the promise.
-- Any plan on offer obeys the rules of digging, and keeps the promise of the park that was asked about. That's checked on every call, by running the plan's whole day. An answer with a plan stands only while the rocks, flow and promise are the same.
+- Any plan on offer obeys the rules of digging, and keeps the promise of the park as it now is. That's checked on every call, by running the plan's whole day, both when it's found and after each change.
+- A plan that outlasts a change has the same channels and the same first sentence. It does outlast one if all of it can still be dug, it still wins, and the channels don't already match it.
+- The sentence with a channel's figures has the barrels and embers that the plan's channel has on the park's present ground. Which channels get such a sentence is only tested.
+- What "Dig it for me" hands over to be saved has the park's present rocks, flow and promise. This one is about the page's own code, and assumes that the page runs as Stet's experimental model says.
 - A detour leaves the other route as it is.
 - The quick rehearsal that the searches use comes to the same verdict as the whole day. What the searches try is only tested.
 - A geyser is called walled off only if it's promised, and no channel that could be dug reaches it.
@@ -112,7 +115,7 @@ These hold for any ground, channels, flow and promise.
 - Recording a park's channels costs no star, no chalked plan, and nothing of another park's. Recording a chalked plan adds just that plan.
 - Recording a win changes just that park's star. It's silver if those channels were chalked there and the park has no gold star, and otherwise gold. So nothing that's recorded loses a gold star, or turns it silver.
 
-Apart from that question and what asking never calls, the proofs stop at site/src/rules. They don't cover which values the page hands to the rules, or how it draws their answers. They're about calls that return, and only the ranger's report and writing out the steps are also proved never to panic. Elsewhere, any index or sum that isn't proved safe is checked at run time.
+Apart from that question, what asking never calls and what "Dig it for me" hands over, the proofs stop at site/src/rules. They don't cover which values the page hands to the rules, or how it draws their answers. They're about calls that return, and only the ranger's report and writing out the steps are also proved never to panic. Elsewhere, any index or sum that isn't proved safe is checked at run time.
 
 ## What's only tested
 
@@ -124,7 +127,8 @@ Apart from that question and what asking never calls, the proofs stop at site/sr
 - That a star is given for a kept promise at 18:00, and only then, and that "Show me" records its plan.
 - That a detour has six squares at most, is found if there is one, and has the fewest. It's compared with a slow model that digs every detour.
 - That each of the ranger's parks gets a plan, that a wall is noticed, and that the answer doesn't depend on which channel was dug first.
-- The answer's words and figures, when it goes, what's chalked, and what "Dig it for me" digs.
+- The rest of the answer's words, when the page drops it, what's chalked, and which channels "Dig it for me" digs.
+- That a plan keeps its step while Your Park is shaped, and outlasts a rock on a route that leads nowhere.
 - Which square a press lands on. One in the sky lands on none.
 - Dragging, touch, the keyboard, undo, the workshop's controls, two tabs at once, and asking before unsaved work is left.
 - What the page shows: its figures, including "pace alone" and the clock, the ranger's advice and other words, and sampled pixels of the cutaway and the chart.
