@@ -67,6 +67,10 @@ An answer without a plan, or one that's still being thought about, goes when a c
 
 These hold for any ground, channels, flow and promise.
 
+The proofs are about the rules, in site/src/rules. Which values the page hands to the rules, and how it shows their answers, are only tested. The three lines marked "(page)" are about the page's own code, and assume that it runs as Stet's experimental model says.
+
+The proofs don't rule out a panic, except in the ranger's report on the day and in writing a channel out for saving. Elsewhere, any index or sum that isn't proved safe is checked at run time.
+
 **The day** (basin, channel, day and trial, in site/src/rules)
 
 - It starts dry, with the park's own flow. Each geyser has the channel that ends at its vent, with each square's embers as the rules give them.
@@ -74,13 +78,13 @@ These hold for any ground, channels, flow and promise.
 - The water that has entered is the flow times the minutes since dawn, and equals what's stored, erupted and overflowed, in whole barrels. No channel holds less than nothing or more than its length allows.
 - Water leaves a channel only by erupting. None overflows in a minute that leaves a channel short, unless that channel has just erupted.
 - A geyser fires only if its channel was full and at 100 °C the minute before, and all of its water is then counted as erupted. One that's ready fires in the next minute, or in the one after if it lost a tie.
-- A geyser becomes the thief only by erupting. A refill counts as stolen just when the thief's neighbor has room and is about to get nothing.
+- A geyser steals the refill only after it erupts. Its neighbor's refill counts as stolen just when that neighbor has room and is about to get nothing.
 
 **The verdict** (promise, trial and report)
 
 - The park's promise is judged kept exactly when the day's eruptions from 9:00 on follow the round and there are enough of them. So it's never kept if a promised geyser stays quiet.
 - The chart's "Seen" row is given those same eruptions, in order and with their own times, and its "Promised" row is given the round, repeated. The two are equal just when the promise is kept, and first differ at the eruption that's blamed.
-- That eruption is the first that fits no way of counting. It's never blamed before it has happened, and the ranger's sentence about it has its time, its geyser, and the other as the one that was due.
+- The eruption that's blamed is the first that breaks the order, wherever in the round you start counting. It's never blamed before it has happened. The ranger gives its minute and its geyser, and names the other as the one that was due. Writing that minute as a time of day is only tested.
 - The ranger is pleased, and says "Promise kept!", just when it's 18:00 and the promise was kept.
 
 **Digging** (ground, plan and stroke)
@@ -92,30 +96,29 @@ These hold for any ground, channels, flow and promise.
 
 **Asking the ranger** (answer, detour, rehearsal and walls, and hints and game in site/src/state)
 
-- The ranger says that the channels will do just when they keep the promise.
+- When asked, the ranger finds that the channels will do just when they keep the promise. That this answer goes once they or the park change is only tested.
+- A geyser is found to be walled off only if it's promised, and no channel that could be dug reaches it.
 - Any plan on offer obeys the rules of digging, and keeps the promise of the park as it now is. That's checked on every call, by running the plan's whole day, both when it's found and after each change.
-- A plan that outlasts a change has the same channels and the same first sentence. It does outlast one if all of it can still be dug, it still wins, and the channels don't already match it.
-- The sentence with a channel's figures has the barrels and embers that the plan's channel has on the park's present ground. Which channels get such a sentence is only tested.
-- What "Dig it for me" hands over to be saved has the park's present rocks, flow and promise. This one is about the page's own code, and assumes that the page runs as Stet's experimental model says.
-- A detour leaves the other route as it is.
-- The quick rehearsal that the searches use comes to the same verdict as the whole day. What the searches try is only tested.
-- A geyser is called walled off only if it's promised, and no channel that could be dug reaches it.
-- Asking, thinking, "Show me" and dismissing never call the function that saves a change to the park.
+- A plan outlasts a change if all of it can still be dug, it still wins, and the channels don't already match it. It then has the same channels and the same first sentence.
+- Any detour that the search finds leaves the other route as it is. That the ranger offers that detour is only tested.
+- The searches judge a pair of channels by a quicker run of the day, which comes to the same verdict as the full one. Which channels they try is only tested.
+- "Dig it for me" hands over the park's present rocks, flow and promise to be saved. (page)
+- Asking, thinking, "Show me" and dismissing never call the function that saves a change to the channels, rocks, flow or promise. (page)
+
+Putting an answer into words is only tested. A sentence about a channel is proved to count its barrels and embers correctly, but not to be about the plan's channel among the present rocks. So the rule that a plan's figures are those that its channels show once they're dug rests on tests.
 
 **Starting over** (parks, and site/src/app.stet)
 
 - Starting over never changes a park's rocks, flow or promise. In every park but Opening Day, it leaves nothing dug.
-- "Reset the park" saves no change unless the player has said yes to its question. This one is about the page's own code, and assumes that the page runs as Stet's experimental model says.
+- "Reset the park" saves no change unless the player has said yes to its question. (page)
 
 **Saving** (steps and notebook)
 
-- On the same ground, the steps that are saved for the channels read back as the same channels.
+- Channels are saved as steps from the spring, such as LLUU. On the same ground, those read back as the same channels.
 - Nothing that's saved can move a spring or a vent, or change the rocks, flow or promise of a ranger's park.
-- Recording a park keeps those steps, and your own park's rocks, flow and promise. Opening it reads them back.
-- Recording a park's channels costs no star, no chalked plan, and nothing of another park's. Recording a chalked plan adds just that plan.
-- Recording a win changes just that park's star. It's silver if those channels were chalked there and the park has no gold star, and otherwise gold. So nothing that's recorded loses a gold star, or turns it silver.
-
-Apart from that question, what asking never calls and what "Dig it for me" hands over, the proofs stop at site/src/rules. They don't cover which values the page hands to the rules, or how it draws their answers. They're about calls that return, and only the ranger's report and writing out the steps are also proved never to panic. Elsewhere, any index or sum that isn't proved safe is checked at run time.
+- Saving a park keeps its channels, and in Your Park the rocks, flow and promise too. Opening it gives them back. The trip through JSON and the browser's storage in between is only tested.
+- Saving a park costs no star, no chalked plan, and nothing of another park's. Saving a chalked plan adds just that plan.
+- Saving a win changes just that park's star. It's silver if those channels were chalked there and the park has no gold star, and otherwise gold. So none of these saves loses a gold star, or turns it silver.
 
 ## What's only tested
 
@@ -127,7 +130,7 @@ Apart from that question, what asking never calls and what "Dig it for me" hands
 - That a star is given for a kept promise at 18:00, and only then, and that "Show me" records its plan.
 - That a detour has six squares at most, is found if there is one, and has the fewest. It's compared with a slow model that digs every detour.
 - That each of the ranger's parks gets a plan, that a wall is noticed, and that the answer doesn't depend on which channel was dug first.
-- The rest of the answer's words, when the page drops it, what's chalked, and which channels "Dig it for me" digs.
+- The answer's words and figures, when the page drops it, what's chalked, and which channels "Dig it for me" digs.
 - That a plan keeps its step while Your Park is shaped, and outlasts a rock on a route that leads nowhere.
 - Which square a press lands on. One in the sky lands on none.
 - Dragging, touch, the keyboard, undo, the workshop's controls, two tabs at once, and asking before unsaved work is left.
