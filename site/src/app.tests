@@ -1,7 +1,7 @@
 import json
-import test_tabs { BrowserTab, css, open_blank_tab }
+import test_tabs { BrowserTab, css }
 import ./helpers {
-  answer, cold_path, color_of, consult, cutaway, dig, hasty_path, headline, hold, open_game,
+  answer, cold_path, color_of, consult, cutaway, dig, hasty_path, headline, hold, open_game, open_window,
   thinking, wait_for_answer, winning_path,
 }
 import ./rules/notebook { Notebook }
@@ -24,12 +24,7 @@ test "the page fits a phone, and can be won there" {
 }
 
 fn open_phone(has_touch_screen: Bool) -> BrowserTab {
-  tab = open_blank_tab()
-  tab.set_frame_rate(4)
-  tab.resize(390, 844)
-  if has_touch_screen { tab.add_touch_screen() }
-  tab.visit("/")
-  tab
+  open_window(390, 844, if has_touch_screen { :touch_screen } else { :mouse })
 }
 
 fn shows_cutaway_and_verdict(tab: BrowserTab) -> Bool {

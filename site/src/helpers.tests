@@ -1,5 +1,6 @@
 // What the page tests share.
 import test_tabs { BrowserTab, TestColor, becomes_true, css, open_blank_tab, wait }
+import ./rules/notebook
 
 pub const cutaway = css("#cutaway")
 
@@ -9,6 +10,21 @@ pub fn open_game() -> BrowserTab {
   tab.set_frame_rate(4)
   tab.visit("/")
   tab
+}
+
+pub type Device = mouse | touch_screen
+
+pub fn open_window(width: Int, height: Int, device: Device) -> BrowserTab {
+  tab = open_blank_tab()
+  tab.set_frame_rate(4)
+  tab.resize(width, height)
+  if device == :touch_screen { tab.add_touch_screen() }
+  tab.visit("/")
+  tab
+}
+
+pub fn saved_routes(tab: BrowserTab, park: Str) -> List<Text>? {
+  notebook.read(tab.stored(:local, "notebook") else "")?.routes.get(park)
 }
 
 // The middle of a square, in the canvas's pixels. A negative row is in the sky.
@@ -45,6 +61,35 @@ pub fn hold(tab: BrowserTab, path: [(Int, Int)]) {
 pub fn dig(tab: BrowserTab, path: [(Int, Int)]) {
   hold(tab, path)
   tab.pointer_up()
+}
+
+// A point of the window. A step that names the canvas scrolls it into view, and these don't.
+pub type Spot = (F64, F64)
+
+pub fn spot_of(tab: BrowserTab, square: (Int, Int)) -> Spot {
+  (canvas, (x, y)) = (tab.bounding_box(cutaway), place_of(tab, square.0, square.1))
+  (canvas.x + x, canvas.y + y)
+}
+
+pub fn Device.press(self, tab: BrowserTab, spot: Spot) {
+  (x, y) = in_body(tab, spot)
+  if self == :touch_screen { return tab.finger_down(css("body"), x, y) }
+  tab.point_at(css("body"), x, y)
+  tab.pointer_down()
+}
+
+pub fn Device.move(self, tab: BrowserTab, spot: Spot) {
+  (x, y) = in_body(tab, spot)
+  if self == :mouse { tab.point_at(css("body"), x, y) } else { tab.finger_move(css("body"), x, y) }
+}
+
+pub fn Device.let_go(self, tab: BrowserTab) {
+  if self == :mouse { tab.pointer_up() } else { tab.finger_up() }
+}
+
+fn in_body(tab: BrowserTab, spot: Spot) -> (F64, F64) {
+  body = tab.bounding_box(css("body"))
+  (spot.0 - body.x, spot.1 - body.y)
 }
 
 // Two channels for Pip in the first park. One keeps the promise, and the other is too hot.

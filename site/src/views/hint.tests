@@ -1,9 +1,8 @@
 import test_tabs { BrowserTab, TestColor, css, role }
 import ../helpers {
   answer, cold_path, color_at, color_of, consult, cutaway, dig, headline, open_game, pip_figures,
-  point_at, wait_for_answer, winning_path,
+  point_at, saved_routes, wait_for_answer, winning_path,
 }
-import ../rules/notebook
 
 with test_tabs
 
@@ -11,10 +10,6 @@ with test_tabs
 fn is_chalked(tab: BrowserTab, column: Int, row: Int) -> Bool {
   color = color_at(tab, F64(52 + 60 * column), F64(209 + 60 * row))
   color.r > 230 and color.b > 190
-}
-
-fn saved_routes(tab: BrowserTab, park: Str) -> List<Text>? {
-  notebook.read(tab.stored(:local, "notebook") else "")?.routes.get(park)
 }
 
 test "a plan is words, then chalk, and is dug only when the player asks" {
