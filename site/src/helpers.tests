@@ -1,6 +1,9 @@
 // What the page tests share.
+import json
 import test_tabs { BrowserTab, TestColor, becomes_true, css, open_blank_tab, wait }
-import ./rules/notebook
+import ./rules/notebook { Notebook }
+import ./rules/parks { Park }
+import ./rules/trial { Setup }
 
 pub const cutaway = css("#cutaway")
 
@@ -21,6 +24,12 @@ pub fn open_window(width: Int, height: Int, device: Device) -> BrowserTab {
   if device == :touch_screen { tab.add_touch_screen() }
   tab.visit("/")
   tab
+}
+
+pub fn store_park(tab: BrowserTab, park: Park, setup: Setup) {
+  var saved = Notebook {}
+  saved.record(park, setup)
+  tab.store(:local, "notebook", json.encode(saved))
 }
 
 pub fn saved_routes(tab: BrowserTab, park: Str) -> List<Text>? {

@@ -1,11 +1,9 @@
-import json
 import test_tabs { BrowserTab, css, wait }
 import ../helpers {
-  answer, clock, cold_path, consult, dig, go_to_minute, hold, open_game, thinking, wait_for_answer,
+  answer, clock, cold_path, consult, dig, go_to_minute, hold, open_game, store_park, thinking, wait_for_answer,
   winning_path,
 }
 import ../rules/helpers as rules { setup_with }
-import ../rules/notebook { Notebook }
 import ../rules/parks { Park }
 
 with test_tabs
@@ -16,12 +14,6 @@ const opening_detour =
   "Try a detour in Pip’s channel. Pip’s would hold 100 barrels and pass 7 embers."
 
 const own_detour = "Try a detour in Pip’s channel. Pip’s would hold 110 barrels and pass 8 embers."
-
-fn store_park(tab: BrowserTab, park: Park, setup: Setup) {
-  var saved = Notebook {}
-  saved.record(park, setup)
-  tab.store(:local, "notebook", json.encode(saved))
-}
 
 fn open_own_park(routes: [Text]) -> BrowserTab {
   tab = open_game()
