@@ -12,6 +12,9 @@
 
 html, body, .page { background: #f1e6cf; color: var(--ink) }
 
+/* A scroll bar that came or went during a stroke would move the ground sideways. */
+html:not(:has(:modal)) { overflow-y: scroll }
+
 /* The page is as wide as it can be while the ground and the chart both fit in the window. */
 .page {
   max-width: clamp(62rem, (100dvh - 20.5rem) * 1.45 + 24rem, 96rem);

@@ -1,8 +1,8 @@
 import json
 import test_tabs { BrowserTab, css }
 import ./helpers {
-  answer, cold_path, color_of, consult, cutaway, dig, hasty_path, headline, hold, open_game, open_window,
-  thinking, wait_for_answer, winning_path,
+  answer, cold_path, color_of, consult, cutaway, dig, hasty_path, headline, hold, open_game,
+  open_window, thinking, wait_for_answer, winning_path,
 }
 import ./rules/notebook { Notebook }
 

@@ -10,6 +10,9 @@ pub var cursor: Square? = none
 // The pointer that began the stroke. A second finger mustn't move or end it.
 var owner: Int? = none
 
+// A press counts until it's let go, even if it put down a rock or its stroke was dropped.
+pub live is_down = @owner is not none or game.digging is not none
+
 var chosen_rock: Rock? = none
 pub live rock_in_hand = if game.park == :your_own { @chosen_rock } else { none }
 
