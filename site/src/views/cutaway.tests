@@ -1,7 +1,8 @@
 import random
-import test_tabs { BrowserTab, css, wait }
+import test_tabs { BoundingBox, BrowserTab, css, wait }
 import ../helpers {
-  Device, cutaway, dig, hold, open_window, pip_figures, saved_routes, spot_of, store_park,
+  Device, Spot, cutaway, dig, headline, hold, open_window, pip_figures, saved_routes, spot_of,
+  store_park, winning_path,
 }
 import ../rules/geyser { Geyser }
 import ../rules/ground { all_squares }
@@ -115,4 +116,70 @@ test "the ground stays still until a press is let go, whatever else makes the pa
 
   wait(250ms)
   expect pip_figures(tab).is_empty() and tab.bounding_box(cutaway) == before
+}
+
+// A phone or a tablet, and the size of its screen.
+data Screen { tab: BrowserTab, width: F64, height: F64 }
+
+fn Screen.new(size: (Int, Int)) -> Screen {
+  Screen {
+    tab: open_window(size.0, size.1, :touch_screen),
+    width: F64(size.0),
+    height: F64(size.1),
+  }
+}
+
+fn Screen.shows(self, box: BoundingBox) -> Bool {
+  0.0 <= box.y and box.y + box.height <= @height + 1.0
+}
+
+fn Screen.shows_spring_and_vents(self) -> Bool {
+  side = @tab.bounding_box(cutaway).width / 15.0
+  top = spot_of(@tab, (3, 0)).1 - side / 2.0
+  @shows(BoundingBox { x: 0.0, y: top, width: side, height: 7.0 * side })
+}
+
+// The middles of places that are 44 pixels each way, with no cutaway or slider, from the top down.
+fn Screen.places_to_swipe(self) -> List<Spot> {
+  taken = @tab.bounding_boxes(css("#cutaway, input"))
+  var places = List<Spot>()
+  for top in 0..=@height.to_int_clamped(0, 2000) - 44 {
+    for x in [0.0, @width - 44.0] {
+      place = BoundingBox { x, y: F64(top), width: 44.0, height: 44.0 }
+      if not taken.any(box => box.overlaps(place)) { places.push((x + 22.0, place.y + 22.0)) }
+    }
+  }
+
+  places
+}
+
+// Scrolls by up to that many pixels, and returns false if the page didn't move.
+fn Screen.swipe(self, down: F64) -> Bool {
+  (places, before) = (@places_to_swipe(), @tab.bounding_box(cutaway))
+  from = (if down > 0.0 { places.last() } else { places.first() }) else return false
+  Device.touch_screen.press(@tab, from)
+  Device.touch_screen.move(@tab, (from.0, (from.1 - down).clamp(1.0, @height - 1.0)))
+  Device.touch_screen.let_go(@tab)
+  @tab.bounding_box(cutaway) != before
+}
+
+fn Screen.swipe_to(self, target: Str, down: F64) {
+  while not @shows(@tab.bounding_box(target)) { expect @swipe(down) }
+}
+
+test "a phone that's held sideways can be swiped from end to end, and won" {
+  set_time_limit(180s)
+  phone = Screen(each((844, 390), (667, 375)))
+  tab = phone.tab
+  phone.swipe_to(css(".ledger"), 250.0)
+  phone.swipe_to(css(".masthead"), -250.0)
+  expect saved_routes(tab, "opening_day") is none
+
+  while not phone.shows_spring_and_vents() { expect phone.swipe(100.0) }
+  expect stays_still_under(tab, winning_path, :touch_screen)
+  expect saved_routes(tab, "opening_day") == ["LLUUULLUUU", "RRURUUUURU"]
+  phone.swipe_to("Skip to closing time", 100.0)
+  tab.tap("Skip to closing time")
+  phone.swipe_to(css(".report h2"), 100.0)
+  expect headline(tab) == "Promise kept!"
 }
