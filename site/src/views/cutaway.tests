@@ -139,9 +139,10 @@ fn Screen.shows_spring_and_vents(self) -> Bool {
   @shows(BoundingBox { x: 0.0, y: top, width: side, height: 7.0 * side })
 }
 
-// The middles of places that are 44 pixels each way, with no cutaway or slider, from the top down.
-fn Screen.places_to_swipe(self) -> List<Spot> {
-  taken = @tab.bounding_boxes(css("#cutaway, input"))
+fn Screen.swipe_catchers(self) -> List<BoundingBox> { @tab.bounding_boxes(css("#cutaway, input")) }
+
+// The middles of the places that are 44 pixels each way and clear of those, from the top down.
+fn Screen.places_clear_of(self, taken: [BoundingBox]) -> List<Spot> {
   var places = List<Spot>()
   for top in 0..=@height.to_int_clamped(0, 2000) - 44 {
     for x in [0.0, @width - 44.0] {
@@ -155,7 +156,7 @@ fn Screen.places_to_swipe(self) -> List<Spot> {
 
 // Scrolls by up to that many pixels, and returns false if the page didn't move.
 fn Screen.swipe(self, down: F64) -> Bool {
-  (places, before) = (@places_to_swipe(), @tab.bounding_box(cutaway))
+  (places, before) = (@places_clear_of(@swipe_catchers()), @tab.bounding_box(cutaway))
   from = (if down > 0.0 { places.last() } else { places.first() }) else return false
   Device.touch_screen.press(@tab, from)
   Device.touch_screen.move(@tab, (from.0, (from.1 - down).clamp(1.0, @height - 1.0)))
@@ -182,4 +183,26 @@ test "a phone that's held sideways can be swiped from end to end, and won" {
   tab.tap("Skip to closing time")
   phone.swipe_to(css(".report h2"), 100.0)
   expect headline(tab) == "Promise kept!"
+}
+
+test "on any touch screen the ground fits, and there's room to swipe however far it's scrolled" {
+  set_time_limit(180s)
+  tab = open_window(390, 844, :touch_screen)
+  tab.click(each("Opening Day", "Your Park"))
+  var generator = random.new(1)
+  for _ in 0..20 {
+    short = 280 + generator.below(200) * (1 + generator.below(4))
+    long = short + short * generator.below(160) / 100
+    for (width, height) in [(short, long), (long, short)] {
+      tab.resize(width, height)
+      screen = Screen { tab, width: F64(width), height: F64(height) }
+      expect 7.0 * tab.bounding_box(cutaway).width / 15.0 <= screen.height
+      catchers = screen.swipe_catchers()
+      top = tab.bounding_box(css("body")).y
+      for scrolled in 0..1000 by 10 {
+        moved = catchers.map(box => BoundingBox { ..box, y: box.y - top - F64(scrolled) })
+        expect not screen.places_clear_of(moved).is_empty()
+      }
+    }
+  }
 }
