@@ -205,6 +205,12 @@ canvas { display: block; width: 100% }
   .report:has(.hint.open) .tip { display: none }
 }
 
+/* A finger on the cutaway digs, and can't scroll. So on a screen that's held sideways, the cutaway fits
+   with its buttons, and leaves room for a swipe on each side. Upright, there's room above or below it. */
+@media (any-pointer: coarse) and (orientation: landscape) {
+  #cutaway { max-width: min((100svh - 3.5rem) * 900 / 620, 100vw - 6rem); margin-inline: auto }
+}
+
 dialog.help { width: min(50rem, 100vw - 1.5rem); max-width: none; background: var(--paper) }
 .help h2 { font: 700 1.4rem var(--font-heading); outline: none }
 .help p { margin-bottom: 0.7rem }
