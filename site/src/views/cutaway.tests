@@ -206,3 +206,21 @@ test "on any touch screen the ground fits, and there's room to swipe however far
     }
   }
 }
+
+test "turning the wheel during a press digs nothing until the pointer moves" {
+  set_time_limit(120s)
+  tab = open_window(1280, 650, :mouse)
+  store_park(tab, :opening_day, setup_with(:opening_day, ["UUUUUULLLL"]))
+  before = tab.bounding_box(cutaway)
+
+  // The wheel is turned at the canvas's middle, which is on the channel. No hand is quite still.
+  (x, y) = (before.x + before.width / 2.0, before.y + before.height / 2.0)
+  Device.mouse.press(tab, (x - 1.0, y))
+  Device.mouse.move(tab, (x, y))
+  tab.scroll_by(cutaway, 0.0, 100.0)
+  wait(250ms)
+  expect tab.bounding_box(cutaway).y == before.y - 100.0 and not pip_figures(tab).is_empty()
+  Device.mouse.move(tab, (x + 1.0, y))
+  tab.pointer_up()
+  expect saved_routes(tab, "opening_day") == ["UU", ""]
+}

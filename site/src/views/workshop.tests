@@ -1,5 +1,7 @@
 import test_tabs { BrowserTab, css, role }
-import ../helpers { color_at, dig, headline, open_game, pip_figures, point_at, winning_path }
+import ../helpers {
+  Device, color_at, dig, headline, open_game, open_window, pip_figures, point_at, winning_path,
+}
 import ../rules/notebook
 import ../rules/parks { Park }
 
@@ -191,4 +193,33 @@ test "digging is invited only to a geyser that's in the promise" {
   expect tab.is_visible("Drag from any part of a channel to change its course.")
   tab.click("Start over")
   expect invites_digging(tab)
+}
+
+test "a swipe that starts on the flow's slider only scrolls, and the slider still works after it" {
+  set_time_limit(120s)
+  tab = open_window(390, 844, :touch_screen)
+  tab.click("Your Park")
+  track = tab.bounding_box("Spring’s flow")
+  Device.touch_screen.press(tab, (track.x + 5.0, track.y + 20.0))
+  Device.touch_screen.move(tab, (track.x + 5.0, track.y - 100.0))
+  Device.touch_screen.let_go(tab)
+  expect tab.bounding_box("Spring’s flow").y < track.y and tab.stored(:local, "notebook") is none
+  expect tab.value("Spring’s flow") == "10" and tab.is_visible("10 barrels a minute")
+
+  tab.finger_down("Spring’s flow", track.width / 2.0, 20.0)
+  tab.finger_move("Spring’s flow", track.width - 1.0, 20.0)
+  tab.finger_up()
+  expect tab.is_visible("The spring gives 20 barrels a minute.")
+}
+
+test "a slide that's interrupted leaves the slider and the park at the old flow" {
+  set_time_limit(120s)
+  tab = open_window(390, 844, :touch_screen)
+  tab.click("Your Park")
+  tab.finger_down("Spring’s flow", tab.bounding_box("Spring’s flow").width / 2.0, 20.0)
+  tab.finger_move("Spring’s flow", 1.0, 20.0)
+  expect tab.is_visible("1 barrel a minute")
+  tab.cancel_touch()
+  expect tab.value("Spring’s flow") == "10" and tab.is_visible("10 barrels a minute")
+  expect tab.is_visible("The spring gives 10 barrels a minute.")
 }
