@@ -224,3 +224,21 @@ test "turning the wheel during a press digs nothing until the pointer moves" {
   tab.pointer_up()
   expect saved_routes(tab, "opening_day") == ["UU", ""]
 }
+
+test "no swipe that scrolls changes the park, whichever control it starts on" {
+  set_time_limit(180s)
+  tab = open_window(390, 1000, :touch_screen)
+  store_park(tab, :your_own, setup_with(:your_own, solution(:your_own)))
+  for button in ["Your Park", "Granite", "Pause"] { tab.click(button) }
+  saved = tab.stored(:local, "notebook")
+  for control in tab.bounding_boxes(css("main :is(button, input, [role=tab])")) {
+    (x, y) = (control.x + control.width * 0.2, control.y + control.height / 2.0)
+    Device.touch_screen.press(tab, (x, y))
+    Device.touch_screen.move(tab, (x, y - 60.0))
+    Device.touch_screen.let_go(tab)
+    expect tab.bounding_box(css("body")).y < 0.0 and tab.stored(:local, "notebook") == saved
+    tab.scroll_by(css(".report"), 0.0, -1000.0)
+  }
+
+  expect tab.stored(:local, "park") == `"your_own"`
+}
