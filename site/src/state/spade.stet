@@ -10,6 +10,9 @@ pub var cursor: Square? = none
 // The pointer that began the stroke. A second finger mustn't move or end it.
 var owner: Int? = none
 
+// Where that pointer last was in the window. It's also heard to move when the page scrolls under it.
+var owner_at = (0.0, 0.0)
+
 // A press counts until it's let go, even if it put down a rock or its stroke was dropped.
 pub live is_down = @owner is not none or game.digging is not none
 
@@ -22,6 +25,7 @@ pub fn press(event: PointerEvent) {
   if event.button != 0 or (@owner is not none and @owner != event.id) { return }
   game.finish_stroke()
   @owner = event.id
+  @owner_at = (event.client_x, event.client_y)
   if layout.square_at(point_under(event)) is some(square) {
     lower(square)
   } else if @rock_in_hand is none {
@@ -31,7 +35,8 @@ pub fn press(event: PointerEvent) {
 
 pub fn move(event: PointerEvent) {
   if not event.touch { @cursor = layout.square_at(point_under(event)) }
-  if @owner == event.id {
+  if @owner == event.id and @owner_at != (event.client_x, event.client_y) {
+    @owner_at = (event.client_x, event.client_y)
     game.continue_stroke(layout.nearest_square(point_under(event)))
   }
 }

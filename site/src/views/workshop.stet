@@ -54,10 +54,11 @@ pub view Tools() {
 // The number follows the thumb, but the park changes only when that's let go, as one step for Undo.
 view FlowSlider() {
   var thumb = Int(game.setup.flow)
+  var interruptions = 0
   live amount = "{@thumb.with_noun("barrel", "barrels")} a minute"
 
   task follow_the_park {
-    restart on game.setup.flow
+    restart on game.setup.flow, @interruptions
 
     @thumb = game.setup.flow
   }
@@ -65,13 +66,17 @@ view FlowSlider() {
   <div class="flow-slider">
     <label>
       "Spring’s flow"
+      // A touch moves the thumb even if it turns out to be a scroll. The slider is then replaced,
+      // so that it can't report that as a change.
       <input
+        key={@interruptions}
         type="range"
         aria-valuetext={@amount}
         min="1"
         max={strongest_flow}
         value={@thumb}
         on.input={@thumb = value}
+        on.pointercancel={@interruptions += 1}
         on.change={if Flow.of(value) is some(flow) { game.set_flow(flow) }}
       />
     </label>
