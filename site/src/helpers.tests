@@ -96,6 +96,29 @@ pub fn Device.let_go(self, tab: BrowserTab) {
   if self == :mouse { tab.pointer_up() } else { tab.finger_up() }
 }
 
+// The first click closes `popup`, and the second lands on whatever is there 120 ms later.
+pub fn Device.double_click(self, tab: BrowserTab, popup: Str, spot: Spot) {
+  box = tab.bounding_box(popup)
+  if self == :mouse {
+    tab.point_at(popup, spot.0 - box.x, spot.1 - box.y)
+    tab.pointer_down()
+  } else {
+    tab.finger_down(popup, spot.0 - box.x, spot.1 - box.y)
+  }
+
+  @let_go(tab)
+  wait(120ms)
+
+  // A finger doesn't come down in quite the same place.
+  @press(tab, if self == :mouse { spot } else { (spot.0 + 12.0, spot.1 - 12.0) })
+  @let_go(tab)
+}
+
+pub fn middle_of(tab: BrowserTab, target: Str) -> Spot {
+  box = tab.bounding_box(target)
+  (box.x + box.width / 2.0, box.y + box.height / 2.0)
+}
+
 fn in_body(tab: BrowserTab, spot: Spot) -> (F64, F64) {
   body = tab.bounding_box(css("body"))
   (spot.0 - body.x, spot.1 - body.y)

@@ -1,6 +1,7 @@
-import test_tabs { BrowserTab, css, role }
+import test_tabs { BrowserTab, css, role, wait }
 import ../helpers {
-  Device, color_at, dig, headline, open_game, open_window, pip_figures, point_at, winning_path,
+  Device, color_at, dig, headline, middle_of, open_game, open_window, pip_figures, point_at,
+  saved_routes, winning_path,
 }
 import ../rules/notebook
 import ../rules/parks { Park }
@@ -222,4 +223,30 @@ test "a slide that's interrupted leaves the slider and the park at the old flow"
   tab.cancel_touch()
   expect tab.value("Spring’s flow") == "10" and tab.is_visible("10 barrels a minute")
   expect tab.is_visible("The spring gives 10 barrels a minute.")
+}
+
+test "a double click that closes a dialog puts no rock behind it" {
+  set_time_limit(120s)
+  tab = open_window(1920, 1080, :mouse)
+  tab.click("Your Park")
+  dig(tab, [(7, 6), (11, 6), (11, 2), (10, 2), (10, 0)])
+  tab.click("Granite")
+  expect saved_routes(tab, "your_own") == ["RRRRUUUULUU", ""]
+  saved = tab.stored(:local, "notebook")
+  for (opener, closer) in [("Reset the park", "Cancel"), ("How to play", "Back to the park")] {
+    tab.click(opener)
+    Device.mouse.double_click(tab, css("dialog"), middle_of(tab, closer))
+    expect tab.count(css("dialog")) == 0 and tab.stored(:local, "notebook") == saved
+  }
+
+  tab.click("Reset the park")
+  Device.mouse.double_click(tab, css("dialog"), middle_of(tab, "Reset"))
+  expect notebook.read(tab.stored(:local, "notebook") else "")?.setup(:your_own)
+    == Park.your_own.fresh_setup()
+  tab.click("Undo")
+  expect tab.stored(:local, "notebook") == saved
+
+  wait(1s)
+  dig(tab, [(7, 3)])
+  expect has_granite(tab)
 }
