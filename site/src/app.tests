@@ -1,9 +1,10 @@
 import json
-import test_tabs { BrowserTab, css }
+import test_tabs { BoundingBox, BrowserTab, css, wait }
 import ./helpers {
-  answer, cold_path, color_of, consult, cutaway, dig, hasty_path, headline, hold, open_game,
-  open_window, thinking, wait_for_answer, winning_path,
+  Device, answer, cold_path, color_of, consult, cutaway, dig, hasty_path, headline, hold, middle_of,
+  open_game, open_window, store_park, thinking, wait_for_answer, winning_path,
 }
+import ./rules/helpers as rules { setup_with, solution }
 import ./rules/notebook { Notebook }
 
 with test_tabs
@@ -129,6 +130,74 @@ test "How to play explains asking the ranger, and the two stars" {
   }
 
   expect tab.has_text(css(".shortcuts"), "Ask the ranger")
+}
+
+// Granite is in hand, and the day stands still, so the page changes only if something is pressed.
+fn open_workshop(width: Int, height: Int, device: Device) -> BrowserTab {
+  tab = open_window(width, height, device)
+  store_park(tab, :your_own, setup_with(:your_own, solution(:your_own)))
+  for button in ["Your Park", "Granite", "Pause"] { tab.click(button) }
+  tab
+}
+
+// What's saved, and all that a press on the page could change.
+fn state_of(tab: BrowserTab) -> (Text?, List<Text>) {
+  (
+    tab.stored(:local, "notebook"),
+    tab.texts(css("dialog, .toast, .sign, .controls, [aria-pressed=true]")),
+  )
+}
+
+test "a double click outside a dialog only closes it, whatever is behind" {
+  set_time_limit(180s)
+  device = each(Device.mouse, Device.touch_screen)
+  tab = open_workshop(1500, 900, device)
+  before = state_of(tab)
+  behind = tab.bounding_boxes(css("canvas, input, button:enabled"))
+  var tried = 0
+  for box in behind {
+    tab.click("How to play")
+    spot = (box.x + box.width * 0.15, box.y + box.height / 2.0)
+    if tab.bounding_box(css("dialog")).overlaps(BoundingBox { ..box, x: spot.0, width: 1.0 }) {
+      tab.press("escape")
+    } else {
+      device.double_click(tab, css("dialog"), spot)
+      tried += 1
+    }
+
+    wait(1s)
+    expect state_of(tab) == before
+  }
+
+  expect tried >= 10
+}
+
+test "a double click on a button that closes a dialog or a toast does no more, in any window" {
+  set_time_limit(180s)
+  (width, height, device) = each(
+    (1280, 900, Device.mouse),
+    (390, 844, Device.touch_screen),
+    (820, 1180, Device.touch_screen),
+    (667, 375, Device.touch_screen),
+  )
+
+  tab = open_workshop(width, height, device)
+  before = state_of(tab)
+  for (opener, closer) in [("Reset the park", "Cancel"), ("How to play", "Back to the park")] {
+    tab.click(opener)
+    tab.focus(closer)
+    device.double_click(tab, css("dialog"), middle_of(tab, closer))
+    wait(1s)
+    expect state_of(tab) == before
+  }
+
+  tab.click("Spade")
+  dig(tab, [(7, 1)])
+  tab.click("Granite")
+  tab.focus(cutaway)
+  device.double_click(tab, css(".toast"), middle_of(tab, css(".toast button")))
+  wait(1s)
+  expect state_of(tab) == before
 }
 
 test "random clicks and keys don't break the page, or unbalance the ledger" {
