@@ -19,6 +19,7 @@ Should a plan stay, marked as spoiled, when a change to Your Park blocks it or m
 - **The ground stays where it is** from a press until it's let go, and while the keyboard's spade is down, unless you scroll or resize the window.
 - **On a touch screen,** a finger on the cutaway digs, so swipe somewhere else to scroll. Either way up, the spring and both vents fit on the screen together, and there's always a place 44 pixels each way to swipe. Sideways, that's on each side of the cutaway.
 - **Scrolling never changes the park.** A swipe that starts on the flow's slider leaves the flow alone, as does any touch there that's interrupted. If the page is scrolled during a drag, nothing is dug until the pointer moves.
+- **A double click or tap that closes a dialog or a toast** does just what one click does. For half a second, another press at that spot is ignored.
 - **Watch the day,** which starts again after each change. You can pause it, hurry it, or slide to any minute.
 - **Read the strip chart.** It has each geyser's water and heat, and under those the order that the visitors saw, above the order that they were promised. On a phone, the ranger's verdict comes before the chart, and in Your Park before the buttons too, so that it's seen together with the cutaway.
 - **Ask the ranger,** or press H, when you're stuck. A plan comes in words first. "Show me" chalks it on the cutaway, and "Dig it for me" then digs it.

@@ -211,6 +211,10 @@ canvas { display: block; width: 100% }
   #cutaway { max-width: min((100svh - 3.5rem) * 900 / 620, 100vw - 6rem); margin-inline: auto }
 }
 
+/* The second tap of a double tap can land well away from the first. */
+.shield { position: fixed; z-index: 1; width: 2rem; aspect-ratio: 1; translate: -50% -50% }
+@media (any-pointer: coarse) { .shield { width: 5.5rem } }
+
 dialog.help { width: min(50rem, 100vw - 1.5rem); max-width: none; background: var(--paper) }
 .help h2 { font: 700 1.4rem var(--font-heading); outline: none }
 .help p { margin-bottom: 0.7rem }

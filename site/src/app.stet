@@ -16,6 +16,7 @@ import ./views/controls { Controls, IconButton }
 import ./views/cutaway { Cutaway }
 import ./views/gauges { GeyserCard, Ledger }
 import ./views/help { Help }
+import ./views/popups { Popups }
 import ./views/ranger { RangerReport, Sign }
 import ./views/strip_chart { StripChart }
 
@@ -58,9 +59,11 @@ view Page() {
         </div>
       </tabs.Panel>
     </main>
-    if commands.shows_help { <Help on.close={commands.show_help(false)}/> }
-    <dialog.ConfirmDialog/>
-    <toasts.ToastList/>
+    <Popups>
+      if commands.shows_help { <Help on.close={commands.show_help(false)}/> }
+      <dialog.ConfirmDialog/>
+      <toasts.ToastList/>
+    </Popups>
     <tooltips.Tooltips/>
   </div>
 }
