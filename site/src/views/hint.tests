@@ -345,3 +345,49 @@ test "a plan that has outlasted a rock still goes when another park is opened" {
   tab.click("Your Park")
   expect answer(tab) == "" and not is_chalked(tab, 3, 3) and not is_chalked(tab, 3, 2)
 }
+
+test "chalk that leaves the spring by a new square can be traced, as one step for Undo" {
+  set_time_limit(120s)
+  tab = open_game()
+  tab.click("The Drought")
+  dig(tab, [(7, 6), (8, 6), (8, 4), (10, 4), (10, 0)])
+  dig(tab, [(7, 6), (7, 4), (5, 4), (5, 3), (4, 3), (4, 0)])
+  expect consult(tab)
+    == "Try a detour in Pip’s channel. Pip’s would hold 90 barrels and pass 11 embers."
+  chalk = [(7, 6), (6, 6), (6, 5), (5, 5), (5, 4)]
+  dig(tab, chalk)
+  expect saved_routes(tab, "drought") == ["RUURRUUUU", "UULLULUUU"]
+
+  tab.click("Show me")
+  if each("pointer", "keyboard") == "pointer" {
+    dig(tab, chalk)
+  } else {
+    tab.focus(cutaway)
+    point_at(tab, (7, 6))
+    for key in "space left up left up space".words() { tab.press(key) }
+  }
+
+  expect saved_routes(tab, "drought") == ["RUURRUUUU", "LULUULUUU"] and answer(tab) == ""
+  tab.click("Skip to closing time")
+  expect tab.is_visible("All 17 eruptions came in order.") and stars(tab) == ["solved with help"]
+  tab.click("Undo")
+  expect saved_routes(tab, "drought") == ["RUURRUUUU", "UULLULUUU"]
+}
+
+test "tracing such chalk digs no stray route when only one channel is finished" {
+  set_time_limit(120s)
+  tab = open_game()
+  tab.click("Your Park")
+  tab.click("Remove a turn")
+  put_rock(tab, "Magma", (2, 3))
+  put_rock(tab, "Magma", (5, 6))
+  tab.click("Spade")
+  dig(tab, [(7, 6), (7, 1), (4, 1), (4, 0)])
+  expect consult(tab)
+    == "Try a detour in Pip’s channel. Pip’s would hold 110 barrels and pass 6 embers."
+  tab.click("Show me")
+  dig(tab, [(7, 6), (6, 6), (6, 5), (7, 5)])
+  expect saved_routes(tab, "your_own") == ["LURUUUULLLU", ""] and answer(tab) == ""
+  tab.click("Skip to closing time")
+  expect tab.is_visible("All 7 eruptions came in order.")
+}
