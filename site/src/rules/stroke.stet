@@ -1,4 +1,5 @@
 // One drag of the spade, from the press until it's let go.
+import ./geyser { Geyser }
 import ./ground { Square }
 import ./plan { Plan, Slot, slots }
 
@@ -97,8 +98,9 @@ pub fn Stroke.outcome(self) -> Plan {
 }
 
 // Backs up if the target is on the held route, and otherwise digs toward it until something is in
-// the way. A quick pointer skips squares, so the target may be anywhere.
-pub fn Stroke.drag_to(edit self, target: Square) {
+// the way. A quick pointer skips squares, so the target may be anywhere. `chalk` is the ranger's
+// plan, if that's chalked.
+pub fn Stroke.drag_to(edit self, target: Square, chalk: Plan? = none) {
   claim terminates
   claim @original == old @original and @pointer == target
   claim if old @held is not none { @held == old @held }
@@ -118,10 +120,21 @@ pub fn Stroke.drag_to(edit self, target: Square) {
       or (route.size <= @dug.routes[slot].size and @dug.routes[slot][..route.size] == route)
   }
 
-  // From the spring, a step into open ground starts a new route, unless both are finished.
+  // Setting off along a finished channel's chalk begins a detour, which can rejoin it anywhere.
   spec plan = old @original
+  spec is_on_spring = old @held is none and old @pointer == plan.ground.spring
+  claim every slot: Slot {
+    if is_on_spring and follows_chalk(plan, slot, chalk, target) {
+      @held == slot
+        and @tail == plan.routes[slot]
+        and if target.touches(plan.ground.spring) { @dug.routes[slot] == [target] }
+    }
+  }
+
+  // Any other step from the spring into open ground starts a new route, unless both are finished.
+  spec is_tracing = is_on_spring and any slot: Slot { follows_chalk(plan, slot, chalk, target) }
   spec is_open = plan.ground.is_diggable(target) and plan.slot_at(target) is none
-  claim if old @held is none and target.touches(plan.ground.spring) and is_open {
+  claim if old @held is none and target.touches(plan.ground.spring) and is_open and not is_tracing {
     if @held is some(slot) {
       @dug.routes[slot] == [target] and not plan.is_finished(slot)
     } else {
@@ -129,12 +142,13 @@ pub fn Stroke.drag_to(edit self, target: Square) {
     }
   }
 
-  // From the spring, it takes the route that the pointer sets off straight along. It takes no
-  // other, but to make room for a new one.
+  // From the spring, it takes the route that the pointer sets off straight along, or whose chalk it
+  // does. It takes no other, but to make room for a new one.
   claim every slot: Slot {
     if old @held is none and plan.routes[slot].first() is some(first) {
-      spring = plan.ground.spring
-      sets_off_along_it = old @pointer == spring and is_in_line(spring, first, target)
+      sets_off_along_it = is_on_spring
+        and (is_in_line(plan.ground.spring, first, target)
+          or follows_chalk(plan, slot, chalk, target))
       if sets_off_along_it { @held == slot } else { @held != slot or is_least_loss(plan, slot) }
     }
   }
@@ -163,6 +177,20 @@ pub fn Stroke.drag_to(edit self, target: Square) {
 spec fn is_in_line(from: Square, next: Square, target: Square) -> Bool {
   next.column - from.column == (target.column - from.column).clamp(-1, 1)
     and next.row - from.row == (target.row - from.row).clamp(-1, 1)
+}
+
+// The route is a geyser's channel, and the straight way from the spring to the target begins on
+// open ground that's the first square of that geyser's chalk.
+spec fn follows_chalk(plan: Plan, slot: Slot, chalk: Plan?, target: Square) -> Bool {
+  any geyser: Geyser {
+    plan.leads_to(slot, geyser)
+      and chalk is some(wanted)
+      and wanted.route_to(geyser).first() is some(first)
+      and first.touches(plan.ground.spring)
+      and is_in_line(plan.ground.spring, first, target)
+      and plan.ground.is_diggable(first)
+      and plan.slot_at(first) is none
+  }
 }
 
 // The route leads nowhere, and the other one is finished or is at least as long.
