@@ -14,7 +14,7 @@ Should a plan stay, marked as spoiled, when a change to Your Park blocks it or m
 
 ## How to play
 
-- **Drag from the spring to a geyser** to dig a channel, and backward to fill it in. For a detour, drag away from the middle of a channel and rejoin it nearer the geyser. The arrow keys and Space dig too, and "How to play" lists the shortcuts. A finished channel changes only if you press on it, or set off from the spring straight along its first square. There's room for two channels, so a third takes the place of the shorter one that leads nowhere.
+- **Drag from the spring to a geyser** to dig a channel, and backward to fill it in. For a detour, drag away from the middle of a channel and rejoin it nearer the geyser. The arrow keys and Space dig too, and "How to play" lists the shortcuts. A finished channel changes only if you press on it, or set off from the spring straight along its first square or its chalk. There's room for two channels, so a third takes the place of the shorter one that leads nowhere.
 - **A quick drag digs the direct way** between the squares where the pointer was seen, and doesn't cling to the old course. So tracing a channel fast can cut a corner, and a detour that's let go beyond the old course doesn't rejoin it.
 - **The ground stays where it is** from a press until it's let go, and while the keyboard's spade is down, unless you scroll or resize the window.
 - **On a touch screen,** a finger on the cutaway digs, so swipe somewhere else to scroll. Either way up, the spring and both vents fit on the screen together, and there's always a place 44 pixels each way to swipe. Sideways, that's on each side of the cutaway.
@@ -23,6 +23,7 @@ Should a plan stay, marked as spoiled, when a change to Your Park blocks it or m
 - **Watch the day,** which starts again after each change. You can pause it, hurry it, or slide to any minute.
 - **Read the strip chart.** It has each geyser's water and heat, and under those the order that the visitors saw, above the order that they were promised. On a phone, the ranger's verdict comes before the chart, and in Your Park before the buttons too, so that it's seen together with the cutaway.
 - **Ask the ranger,** or press H, when you're stuck. A plan comes in words first. "Show me" chalks it on the cutaway, and "Dig it for me" then digs it.
+- **Trace the chalk** as you would dig. If a geyser's chalk leaves the spring by open ground, setting off straight along it takes hold of that geyser's finished channel, as a detour that can rejoin it anywhere. Letting go back on the spring fills it in, as it does any channel that's held.
 - **Start over** puts the channels back as the park began, which in Your Park fills them all in. It never changes the rocks, the flow or the promise, and doesn't ask.
 - **Reset the park,** in Your Park alone, also puts back the rocks, flow and promise that it began with. It asks first, and changes nothing until you confirm. Each of these two is one step for Undo, costs no star, and is disabled when it would change nothing.
 
@@ -94,7 +95,8 @@ The proofs don't rule out a panic, except in the ranger's report on the day and 
 **Digging** (ground, plan and stroke)
 
 - Every channel runs unbroken from the spring, stops at any vent, and avoids rock, itself and the other channel, whatever was dragged or saved. A square is refused only if it would break that rule.
-- A stroke changes one channel at most, and a finished one only if you pressed on it or set off straight along it from the spring. A drag from the spring takes no other channel, except the shortest unfinished one if there's no room for a new one. Pressing on a channel and letting go changes nothing.
+- A stroke changes one channel at most, and a finished one only if you pressed on it, or set off from the spring straight along it or along its chalk. A drag from the spring takes no other channel, except the shortest unfinished one if there's no room for a new one. Pressing on a channel and letting go changes nothing.
+- Setting off from the spring straight onto open ground that begins a geyser's chalk always takes hold of that geyser's finished channel, with all of its old course to rejoin. That a stroke is told of just the plan that's chalked is only tested.
 - The spade follows the pointer to the next square, or back along its channel. However far the pointer jumps, nothing behind the spade is filled in unless it lands on that channel or the spring. A detour that rejoins the old course keeps as much of it as can still be dug.
 - No square is two things at once. A new rock cuts short the channel that it's put on, just before that square, and leaves the other alone.
 

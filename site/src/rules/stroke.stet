@@ -153,7 +153,7 @@ pub fn Stroke.drag_to(edit self, target: Square, chalk: Plan? = none) {
     }
   }
 
-  if @held is none { @leave_spring(target) }
+  if @held is none { @leave_spring(target, chalk) }
   @pointer = target
   slot = @held else return
 
@@ -215,7 +215,7 @@ fn Stroke.dig_toward(edit self, slot: Slot, target: Square) -> Bool {
   false
 }
 
-fn Stroke.leave_spring(edit self, target: Square) {
+fn Stroke.leave_spring(edit self, target: Square, chalk: Plan?) {
   proved require @held is none
   claim every slot: Slot {
     spring = @dug.ground.spring
@@ -224,6 +224,13 @@ fn Stroke.leave_spring(edit self, target: Square) {
         and is_in_line(spring, first, target) {
       @held == slot
     }
+  }
+
+  claim every slot: Slot {
+    plan = old @dug
+    is_tracing = @pointer == plan.ground.spring and follows_chalk(plan, slot, chalk, target)
+    is_tracing == (@held == slot and plan.is_finished(slot) and @dug.routes[slot].is_empty())
+      and if is_tracing { @tail == plan.routes[slot] }
   }
 
   ways = steps_toward(@spade(), target)
@@ -238,12 +245,31 @@ fn Stroke.leave_spring(edit self, target: Square) {
     }
 
     is_open = @dug.ground.is_diggable(square) and @dug.slot_at(square) is none
+    if is_open and sets_off_straight and chalked_slot(@dug, chalk, square) is some(slot) {
+      @held = slot
+      @tail = @dug.routes[slot]
+      @dug.cut_back(slot, 0)
+      return
+    }
+
     if is_open and spare_slot(@dug) is some(slot) {
       @held = slot
       @dug.cut_back(slot, 0)
       return
     }
   }
+}
+
+// The finished channel of the geyser whose chalk begins at that square.
+fn chalked_slot(plan: Plan, chalk: Plan?, square: Square) -> Slot? {
+  claim every slot: Slot {
+    (result == slot) == any geyser: Geyser {
+      plan.leads_to(slot, geyser) and chalk?.route_to(geyser).first() == square
+    }
+  }
+
+  wanted = try chalk
+  plan.slot_of(try Geyser.all.first_where(geyser => wanted.route_to(geyser).first() == square))
 }
 
 // A new route takes the place of the shortest one that leads nowhere.

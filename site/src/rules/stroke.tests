@@ -2,9 +2,9 @@ import ./helpers { square, test_ground }
 import ./steps
 
 // The routes that are left by pressing on the first square and dragging through the rest.
-fn after(routes: [Text], path: [Square]) -> List<Text> {
+fn after(routes: [Text], path: [Square], chalk: Plan? = none) -> List<Text> {
   var stroke = begin(steps.to_plan(test_ground, routes), path[0]) else panic("it didn't begin")
-  for target in path[1..] { stroke.drag_to(target) }
+  for target in path[1..] { stroke.drag_to(target, chalk: chalk) }
   steps.of_plan(stroke.outcome())
 }
 
@@ -68,4 +68,26 @@ test "a third channel that wanders back to the spring's row doesn't pick up a fi
 
 test "a slanting drag from the spring leaves a loose route alone, if there's room for another" {
   expect after(["LLLLUUU"], [spring, square(6, 5)]) == ["LLLLUUU", "UL"]
+}
+
+// The left channel's chalk sets off upward, and rejoins it at (5, 5). It's listed second.
+const chalked: Plan? = steps.to_plan(test_ground, ["RRUUUUUU", "ULLUUUUU"])
+const along_chalk = [spring, square(7, 5), square(5, 5)]
+
+test "setting off along chalk makes a detour in that geyser's channel, however quick it is" {
+  path = each(along_chalk[..], [spring, square(7, 4), square(7, 5), square(5, 5)][..])
+  expect after(both, path, chalk: chalked) == ["ULLUUUUU", "RRUUUUUU"]
+  expect after(["LLUUUUUU", "R"], path, chalk: chalked) == ["ULLUUUUU", "R"]
+}
+
+test "chalk takes hold of nothing if the drag slants, or its geyser has no finished channel" {
+  expect after(both, [spring, square(6, 4)], chalk: chalked) == both
+  expect after(both, [spring, square(6, 5), square(7, 5)], chalk: chalked) == both
+  expect after(["", "RRUUUUUU"], along_chalk, chalk: chalked) == ["ULL", "RRUUUUUU"]
+  expect after(["LLUUU"], along_chalk[..2], chalk: chalked) == ["LLUUU", "U"]
+}
+
+test "a route that's on the chalk's first square is picked up as usual" {
+  expect after(["LLUUUUUU", "UU"], [spring, square(7, 5), square(6, 5)], chalk: chalked)
+    == ["LLUUUUUU", "UL"]
 }

@@ -89,8 +89,8 @@ pub fn begin_stroke(square: Square) -> Bool {
   @digging is not none
 }
 
-pub fn continue_stroke(square: Square) {
-  if edit @digging is some(digging) { digging.drag_to(square) }
+pub fn continue_stroke(square: Square, chalk: Plan?) {
+  if edit @digging is some(digging) { digging.drag_to(square, chalk: chalk) }
 }
 
 pub fn finish_stroke() { change_to(@setup) }

@@ -1,7 +1,7 @@
 import test_tabs { BrowserTab, css, wait }
 import ../helpers {
-  answer, clock, cold_path, consult, dig, go_to_minute, hold, open_game, store_park, thinking, wait_for_answer,
-  winning_path,
+  answer, clock, cold_path, consult, dig, go_to_minute, hold, open_game, store_park, thinking,
+  wait_for_answer, winning_path,
 }
 import ../rules/helpers as rules { setup_with }
 import ../rules/parks { Park }

@@ -4,13 +4,15 @@ import ../paint/layout { Point }
 import ../rules/geyser { Geyser }
 import ../rules/ground { Rock, Square }
 import ./game
+import ./hints
 
 pub var cursor: Square? = none
 
 // The pointer that began the stroke. A second finger mustn't move or end it.
 var owner: Int? = none
 
-// Where that pointer last was in the window. It's also heard to move when the page scrolls under it.
+// Where that pointer last was in the window. It's also heard to move when the page scrolls under
+// it.
 var owner_at = (0.0, 0.0)
 
 // A press counts until it's let go, even if it put down a rock or its stroke was dropped.
@@ -37,7 +39,7 @@ pub fn move(event: PointerEvent) {
   if not event.touch { @cursor = layout.square_at(point_under(event)) }
   if @owner == event.id and @owner_at != (event.client_x, event.client_y) {
     @owner_at = (event.client_x, event.client_y)
-    game.continue_stroke(layout.nearest_square(point_under(event)))
+    drag_to(layout.nearest_square(point_under(event)))
   }
 }
 
@@ -72,10 +74,12 @@ pub fn press_key(event: KeyEvent) {
 
 fn walk_to(square: Square) {
   // A key's step sets off from the spade, even if the one before it was refused.
-  if game.digging?.spade() is some(here) { game.continue_stroke(here) }
-  game.continue_stroke(square)
+  if game.digging?.spade() is some(here) { drag_to(here) }
+  drag_to(square)
   @cursor = game.digging?.spade() else square
 }
+
+fn drag_to(square: Square) { game.continue_stroke(square, hints.chalked?.plan) }
 
 fn lower_or_lift(square: Square) {
   @cursor = square
