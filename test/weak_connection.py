@@ -49,6 +49,43 @@ def stall(request):
     reply(request)
 
 
+def stall_halfway(request):
+    with request.send_head() as file:
+        request.wfile.write(file.read(100))
+        request.server.is_back.wait()
+        request.wfile.write(file.read())
+
+
+def trickle(request):
+    with request.send_head() as file:
+        while not request.server.is_back.wait(0.2):
+            request.wfile.write(file.read(1))
+        request.wfile.write(file.read())
+
+
+def reply_late(request):
+    time.sleep(2)
+    reply(request)
+
+
+def reply_once(request):
+    request.server.connection = stall
+    reply(request)
+
+
+def hang_up(request):
+    request.close_connection = True
+
+
+def refuse(request):
+    request.send_error(503)
+
+
+def ask_to_sign_in(request):
+    request.path = "/index.html"
+    reply(request)
+
+
 class Chromium:
     """Talks to a browser by the DevTools protocol, which it has on descriptors 3 and 4."""
 
@@ -95,7 +132,7 @@ class Game:
     """Opening Day in a new tab, with a server of its own."""
 
     def __init__(self, browser, connection):
-        self.browser = browser
+        self.browser, self.name = browser, connection.__name__
         self.server = http.server.ThreadingHTTPServer(("127.0.0.1", 0), Request)
         self.server.connection, self.server.is_back = reply, threading.Event()
         threading.Thread(target=self.server.serve_forever, daemon=True).start()
@@ -129,7 +166,7 @@ class Game:
         self.ask()
         becomes_true(10, lambda: self.answer() != THINKING)
         answer = self.answer()
-        assert answer == USUAL_ANSWER, f"{self.server.connection.__name__}: it says {answer!r}"
+        assert answer == USUAL_ANSWER, f"{self.name}: it says {answer!r}"
 
     def expect_no_change_once_connected(self):
         before = self.answer()
@@ -155,6 +192,27 @@ def a_stalled_connection_still_gets_an_answer(browser):
         game.expect_no_change_once_connected()
 
 
+def every_connection_gets_the_usual_answer(browser):
+    working = [reply, reply_late, reply_once]
+    broken = [hang_up, refuse, ask_to_sign_in, stall_halfway, trickle, stall]
+    for connection in working + broken:
+        with Game(browser, connection) as game:
+            game.consult()
+
+            # Asking twice over stops the first question, which ends any worker that it had.
+            game.ask()
+            game.consult()
+            game.expect_no_change_once_connected()
+
+
+def a_dropped_question_is_never_answered(browser):
+    with Game(browser, stall) as game:
+        game.ask()
+        game.dismiss()
+        assert not becomes_true(3, lambda: game.answer() != ""), "It was answered."
+        game.expect_no_change_once_connected()
+
+
 def main():
     names = [os.environ.get("CHROME"), os.environ.get("CHROME_PATH"), "chromium", "google-chrome"]
     program = next(filter(None, (name and shutil.which(name) for name in names)), None)
@@ -166,7 +224,9 @@ def main():
     with tempfile.TemporaryDirectory(ignore_cleanup_errors=True) as profile:
         browser = Chromium(program, profile)
         try:
+            every_connection_gets_the_usual_answer(browser)
             a_stalled_connection_still_gets_an_answer(browser)
+            a_dropped_question_is_never_answered(browser)
         finally:
             browser.quit()
 
