@@ -5,7 +5,7 @@ A park ranger has promised that Pip, the small geyser, will erupt twice for each
 It's a web page, written in Stet, whose pages are experimental. It has only been tried in Chromium.
 
     stet run --watch    # serves it, and needs Node 22.15 or later
-    stet test           # the page's tests need Chromium
+    stet test           # the page's tests need Chromium, and --scripts needs Python too
     stet prove
 
 ## An open question
@@ -44,7 +44,7 @@ If part of what's saved can't be read, only that part is lost, and your own park
 
 ## Asking the ranger
 
-Asking does nothing during a stroke, and doesn't pause or restart the day. The same park and channels always get the same answer, within ten seconds. It's the first of these that fits:
+Asking does nothing during a stroke, and doesn't pause or restart the day. The same park and channels always get the same answer, within ten seconds, whatever the connection does once the page has loaded. It's the first of these that fits:
 
 1. The channels will do as they are.
 2. A detour, which replaces one stretch of one finished channel by six squares at most, and leaves the other channel alone. If any wins, the ranger offers one with the fewest squares.
@@ -145,7 +145,7 @@ Putting an answer into words is only tested. A sentence about a channel is prove
 
 A day is also compared with a plain model on generated channels, in case the claims and the code share a mistake.
 
-The ranger's ten seconds were measured by hand. The slowest of 900 generated parks took about 1.4 seconds in Chromium on a desktop machine, and no phone has been timed. The search for a larger plan stops after a fixed number of steps, so that its answer is the same everywhere, and can miss one: it missed 5 of the 335 generated parks that it or a far longer search could solve. It runs in a worker. If that can't be loaded, the page stands still while the ranger thinks.
+The ranger's ten seconds were measured by hand. The slowest of 900 generated parks took about 1.4 seconds in Chromium on a desktop machine, and no phone has been timed. The search for a larger plan stops after a fixed number of steps, so that its answer is the same everywhere, and can miss one: it missed 5 of the 335 generated parks that it or a far longer search could solve. It runs in a worker. If that hasn't loaded two seconds after a question, the page stands still while the ranger thinks. test/weak_connection.py tries that with connections that stall, trickle and fail.
 
 The sound is only tested to play without an error. Its level has been measured in Chromium, where neither geyser is silent or clips, but nobody has listened to it.
 

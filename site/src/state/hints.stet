@@ -5,6 +5,9 @@ import ../rules/sketch
 import ../rules/trial { Setup }
 import ./game
 
+// The rest of the ranger's ten seconds are for thinking.
+const longest_wait_for_worker = 2s
+
 var latest: Answer? = none
 var is_chalked = false
 
@@ -27,13 +30,25 @@ pub fn ask() {
   think(game.settled)
 }
 
-// If the worker can't be loaded, the page has to stop and think for itself.
+// If the worker can't be loaded in time, the page has to stop and think for itself.
 action think(asked: Setup) {
   restart if running
 
   claim never uses game.save
 
-  @latest = await worker.run(() => Answer(asked)) else Answer(asked)
+  found = if await is_worker_ready() { await worker.run(() => Answer(asked)) } else { none }
+  @latest = found else Answer(asked)
+}
+
+// It times an empty job, so that a worker isn't given up on just because its question is hard.
+fn is_worker_ready() -> Bool {
+  await race(
+    () => await worker.run(() => true) else false,
+    () => {
+      await sleep(longest_wait_for_worker)
+      false
+    },
+  )
 }
 
 pub fn show_plan() {
