@@ -8,10 +8,6 @@ It's a web page, written in Stet, whose pages are experimental. It has only been
     stet test           # the page's tests need Chromium, and --scripts needs Python too
     stet prove
 
-## An open question
-
-Should a plan stay, marked as spoiled, when a change to Your Park blocks it or makes it lose? The ticket that lets a plan outlast such changes makes no exception, but any plan on offer has to be one that can be dug and keeps the promise. So for now a spoiled plan goes, without a word, and Undo doesn't bring it back.
-
 ## How to play
 
 - **Drag from the spring to a geyser** to dig a channel, and backward to fill it in. For a detour, drag away from the middle of a channel and rejoin it nearer the geyser. The arrow keys and Space dig too, and "How to play" lists the shortcuts. A finished channel changes only if you press on it, or set off from the spring straight along its first square or its chalk. There's room for two channels, so a third takes the place of the shorter one that leads nowhere.
@@ -139,6 +135,8 @@ Putting an answer into words is only tested. A sentence about a channel is prove
 - The answer's words and figures, when the page drops it, what's chalked, and which channels "Dig it for me" digs.
 - That a plan keeps its step while Your Park is shaped, and outlasts a rock on a route that leads nowhere.
 - Which square a press lands on. One in the sky lands on none.
+- That the ground stays still under a stroke, that scrolling changes nothing, and that a double click stops at the dialog that it closes. That a scroll bar can't move the ground was checked by hand, since the tests' browser has none.
+- That a touch screen of 280 pixels or more fits the spring and vents, and has room to swipe. Touch was emulated, and no real phone has been tried.
 - Dragging, touch, the keyboard, undo, the workshop's controls, two tabs at once, and asking before unsaved work is left.
 - What the page shows: its figures, including "pace alone" and the clock, the ranger's advice and other words, and sampled pixels of the cutaway and the chart.
 - That at 390 by 844 each park's verdict is on the screen with the cutaway, which stays still, and in the ranger's parks so are the answer and its buttons. A shorter screen, or a long promise in Your Park, can take a little scrolling.
