@@ -1,8 +1,8 @@
 import json
 import test_tabs { BoundingBox, BrowserTab, css, wait }
 import ./helpers {
-  Device, answer, cold_path, color_of, consult, cutaway, dig, hasty_path, headline, hold, middle_of,
-  open_game, open_window, store_park, thinking, wait_for_answer, winning_path,
+  Pointer, answer, cold_path, color_of, consult, cutaway, dig, hasty_path, headline, hold,
+  middle_of, open_game, open_window, store_park, thinking, wait_for_answer, winning_path,
 }
 import ./rules/helpers as rules { setup_with, solution }
 import ./rules/notebook { Notebook }
@@ -25,7 +25,7 @@ test "the page fits a phone, and can be won there" {
 }
 
 fn open_phone(has_touch_screen: Bool) -> BrowserTab {
-  open_window(390, 844, if has_touch_screen { :touch_screen } else { :mouse })
+  open_window(390, 844, if has_touch_screen { :finger } else { :mouse })
 }
 
 fn shows_cutaway_and_verdict(tab: BrowserTab) -> Bool {
@@ -133,8 +133,8 @@ test "How to play explains asking the ranger, and the two stars" {
 }
 
 // Granite is in hand, and the day stands still, so the page changes only if something is pressed.
-fn open_workshop(width: Int, height: Int, device: Device) -> BrowserTab {
-  tab = open_window(width, height, device)
+fn open_workshop(width: Int, height: Int, pointer: Pointer) -> BrowserTab {
+  tab = open_window(width, height, pointer)
   store_park(tab, :your_own, setup_with(:your_own, solution(:your_own)))
   for button in ["Your Park", "Granite", "Pause"] { tab.click(button) }
   tab
@@ -150,8 +150,8 @@ fn state_of(tab: BrowserTab) -> (Text?, List<Text>) {
 
 test "a double click outside a dialog only closes it, whatever is behind" {
   set_time_limit(180s)
-  device = each(Device.mouse, Device.touch_screen)
-  tab = open_workshop(1500, 900, device)
+  pointer = each(Pointer.mouse, Pointer.finger)
+  tab = open_workshop(1500, 900, pointer)
   before = state_of(tab)
   behind = tab.bounding_boxes(css("canvas, input, button:enabled"))
   var tried = 0
@@ -161,7 +161,7 @@ test "a double click outside a dialog only closes it, whatever is behind" {
     if tab.bounding_box(css("dialog")).overlaps(BoundingBox { ..box, x: spot.0, width: 1.0 }) {
       tab.press("escape")
     } else {
-      device.double_click(tab, css("dialog"), spot)
+      pointer.double_click(tab, css("dialog"), spot)
       tried += 1
     }
 
@@ -174,19 +174,19 @@ test "a double click outside a dialog only closes it, whatever is behind" {
 
 test "a double click on a button that closes a dialog or a toast does no more, in any window" {
   set_time_limit(180s)
-  (width, height, device) = each(
-    (1280, 900, Device.mouse),
-    (390, 844, Device.touch_screen),
-    (820, 1180, Device.touch_screen),
-    (667, 375, Device.touch_screen),
+  (width, height, pointer) = each(
+    (1280, 900, Pointer.mouse),
+    (390, 844, Pointer.finger),
+    (820, 1180, Pointer.finger),
+    (667, 375, Pointer.finger),
   )
 
-  tab = open_workshop(width, height, device)
+  tab = open_workshop(width, height, pointer)
   before = state_of(tab)
   for (opener, closer) in [("Reset the park", "Cancel"), ("How to play", "Back to the park")] {
     tab.click(opener)
     tab.focus(closer)
-    device.double_click(tab, css("dialog"), middle_of(tab, closer))
+    pointer.double_click(tab, css("dialog"), middle_of(tab, closer))
     wait(1s)
     expect state_of(tab) == before
   }
@@ -195,7 +195,7 @@ test "a double click on a button that closes a dialog or a toast does no more, i
   dig(tab, [(7, 1)])
   tab.click("Granite")
   tab.focus(cutaway)
-  device.double_click(tab, css(".toast"), middle_of(tab, css(".toast button")))
+  pointer.double_click(tab, css(".toast"), middle_of(tab, css(".toast button")))
   wait(1s)
   expect state_of(tab) == before
 }

@@ -15,13 +15,11 @@ pub fn open_game() -> BrowserTab {
   tab
 }
 
-pub type Device = mouse | touch_screen
-
-pub fn open_window(width: Int, height: Int, device: Device) -> BrowserTab {
+pub fn open_window(width: Int, height: Int, pointer: Pointer) -> BrowserTab {
   tab = open_blank_tab()
   tab.set_frame_rate(4)
   tab.resize(width, height)
-  if device == :touch_screen { tab.add_touch_screen() }
+  if pointer != :mouse { tab.add_touch_screen() }
   tab.visit("/")
   tab
 }
@@ -36,76 +34,70 @@ pub fn saved_routes(tab: BrowserTab, park: Str) -> List<Text>? {
   notebook.read(tab.stored(:local, "notebook") else "")?.routes.get(park)
 }
 
-// The middle of a square, in the canvas's pixels. A negative row is in the sky.
-pub fn place_of(tab: BrowserTab, column: Int, row: Int) -> (F64, F64) {
-  scale = tab.bounding_box(cutaway).width / 900.0
-  (F64(30 + 60 * column) * scale, F64(206 + 60 * row) * scale)
-}
+// The middle of a square in the picture, which is 900 across. A negative row is in the sky.
+fn place_of(column: Int, row: Int) -> (F64, F64) { (F64(30 + 60 * column), F64(206 + 60 * row)) }
 
 pub fn color_of(tab: BrowserTab, column: Int, row: Int) -> TestColor {
-  wait(250ms)
-  (x, y) = place_of(tab, column, row)
-  tab.color_at(cutaway, x, y)
+  (x, y) = place_of(column, row)
+  color_at(tab, x, y)
 }
 
-// The color at a point of the picture, which is 900 across.
+// The color at a point of the picture.
 pub fn color_at(tab: BrowserTab, x: F64, y: F64) -> TestColor {
   wait(250ms)
   scale = tab.bounding_box(cutaway).width / 900.0
   tab.color_at(cutaway, x * scale, y * scale)
 }
 
-pub fn point_at(tab: BrowserTab, square: (Int, Int)) {
-  (x, y) = place_of(tab, square.0, square.1)
-  tab.point_at(cutaway, x, y)
-}
-
-// Presses on the first square and moves through the rest, without letting go.
-pub fn hold(tab: BrowserTab, path: [(Int, Int)]) {
-  point_at(tab, path[0])
-  tab.pointer_down()
-  for square in path[1..] { point_at(tab, square) }
-}
-
-pub fn dig(tab: BrowserTab, path: [(Int, Int)]) {
-  hold(tab, path)
-  tab.pointer_up()
-}
-
-// A point of the window. A step that names the canvas scrolls it into view, and these don't.
+// A point of the window.
 pub type Spot = (F64, F64)
 
 pub fn spot_of(tab: BrowserTab, square: (Int, Int)) -> Spot {
-  (canvas, (x, y)) = (tab.bounding_box(cutaway), place_of(tab, square.0, square.1))
-  (canvas.x + x, canvas.y + y)
+  (canvas, (x, y)) = (tab.bounding_box(cutaway), place_of(square.0, square.1))
+  scale = canvas.width / 900.0
+  (canvas.x + x * scale, canvas.y + y * scale)
 }
 
-pub fn Device.press(self, tab: BrowserTab, spot: Spot) {
-  (x, y) = in_body(tab, spot)
-  if self == :touch_screen { return tab.finger_down(css("body"), x, y) }
-  tab.point_at(css("body"), x, y)
-  tab.pointer_down()
+pub fn middle_of(tab: BrowserTab, target: Str) -> Spot {
+  box = tab.bounding_box(target)
+  (box.x + box.width / 2.0, box.y + box.height / 2.0)
 }
 
-pub fn Device.move(self, tab: BrowserTab, spot: Spot) {
-  (x, y) = in_body(tab, spot)
-  if self == :mouse { tab.point_at(css("body"), x, y) } else { tab.finger_move(css("body"), x, y) }
+// A finger's position here is the number that the browser knows it by.
+pub type Pointer = mouse | finger | second_finger
+
+const whole_page = css("body")
+
+// A step is aimed at a spot within some element, which the browser first scrolls into view. So a
+// step that's aimed within the whole page scrolls nothing.
+pub fn Pointer.move(self, tab: BrowserTab, spot: Spot, within: Str = whole_page) {
+  (x, y) = offset_in(tab, within, spot)
+  if self == :mouse { return tab.point_at(within, x, y) }
+  tab.finger_move(within, x, y, finger: Int(self))
 }
 
-pub fn Device.let_go(self, tab: BrowserTab) {
-  if self == :mouse { tab.pointer_up() } else { tab.finger_up() }
+pub fn Pointer.press(self, tab: BrowserTab, spot: Spot, within: Str = whole_page) {
+  if self == :mouse {
+    @move(tab, spot, within: within)
+    tab.pointer_down()
+  } else {
+    (x, y) = offset_in(tab, within, spot)
+    tab.finger_down(within, x, y, finger: Int(self))
+  }
+}
+
+pub fn Pointer.let_go(self, tab: BrowserTab) {
+  if self == :mouse { tab.pointer_up() } else { tab.finger_up(finger: Int(self)) }
+}
+
+fn offset_in(tab: BrowserTab, target: Str, spot: Spot) -> (F64, F64) {
+  box = tab.bounding_box(target)
+  (spot.0 - box.x, spot.1 - box.y)
 }
 
 // The first click closes `popup`, and the second lands on whatever is there 120 ms later.
-pub fn Device.double_click(self, tab: BrowserTab, popup: Str, spot: Spot) {
-  box = tab.bounding_box(popup)
-  if self == :mouse {
-    tab.point_at(popup, spot.0 - box.x, spot.1 - box.y)
-    tab.pointer_down()
-  } else {
-    tab.finger_down(popup, spot.0 - box.x, spot.1 - box.y)
-  }
-
+pub fn Pointer.double_click(self, tab: BrowserTab, popup: Str, spot: Spot) {
+  @press(tab, spot, within: popup)
   @let_go(tab)
   wait(120ms)
 
@@ -114,14 +106,26 @@ pub fn Device.double_click(self, tab: BrowserTab, popup: Str, spot: Spot) {
   @let_go(tab)
 }
 
-pub fn middle_of(tab: BrowserTab, target: Str) -> Spot {
-  box = tab.bounding_box(target)
-  (box.x + box.width / 2.0, box.y + box.height / 2.0)
+// Slides a finger straight up or down to that height in the window, and lifts it.
+pub fn swipe(tab: BrowserTab, from: Spot, to_y: F64) {
+  Pointer.finger.press(tab, from)
+  Pointer.finger.move(tab, (from.0, to_y))
+  Pointer.finger.let_go(tab)
 }
 
-fn in_body(tab: BrowserTab, spot: Spot) -> (F64, F64) {
-  body = tab.bounding_box(css("body"))
-  (spot.0 - body.x, spot.1 - body.y)
+pub fn point_at(tab: BrowserTab, square: (Int, Int)) {
+  Pointer.mouse.move(tab, spot_of(tab, square), within: cutaway)
+}
+
+// Presses on the first square and moves through the rest, without letting go.
+pub fn hold(tab: BrowserTab, path: [(Int, Int)], pointer: Pointer = :mouse) {
+  pointer.press(tab, spot_of(tab, path[0]), within: cutaway)
+  for square in path[1..] { pointer.move(tab, spot_of(tab, square), within: cutaway) }
+}
+
+pub fn dig(tab: BrowserTab, path: [(Int, Int)], pointer: Pointer = :mouse) {
+  hold(tab, path, pointer: pointer)
+  pointer.let_go(tab)
 }
 
 // Two channels for Pip in the first park. One keeps the promise, and the other is too hot.

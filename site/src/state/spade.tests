@@ -1,6 +1,6 @@
-import test_tabs { BrowserTab, css }
+import test_tabs { css }
 import ../helpers {
-  color_of, cutaway, dig, hasty_path, open_game, pip_figures, place_of, point_at, winning_path,
+  color_of, dig, hasty_path, hold, open_game, pip_figures, point_at, winning_path,
 }
 
 with test_tabs
@@ -47,29 +47,16 @@ test "a third channel is refused, even if the drag drifts toward one of the othe
   expect pip_figures(tab) == ["100 barrels", "12 embers", "40 min"]
 }
 
-fn slide(tab: BrowserTab, path: [(Int, Int)], finger: Int) {
-  for i, square in path {
-    (x, y) = place_of(tab, square.0, square.1)
-    if i == 0 {
-      tab.finger_down(cutaway, x, y, finger: finger)
-    } else {
-      tab.finger_move(cutaway, x, y, finger: finger)
-    }
-  }
-}
-
 test "a second finger is ignored, and a touch that's interrupted digs nothing" {
   set_time_limit(120s)
   tab = open_game()
-  slide(tab, hasty_path, 1)
-  slide(tab, [(9, 6), (3, 5)], 2)
-  tab.finger_up(finger: 2)
+  hold(tab, hasty_path, pointer: :finger)
+  dig(tab, [(9, 6), (3, 5)], pointer: :second_finger)
   expect pip_figures(tab) == ["100 barrels", "12 embers", "40 min"]
   tab.cancel_touch()
   expect pip_figures(tab).is_empty() and tab.count(css(".geyser.for-big dd")) == 3
 
-  slide(tab, winning_path, 1)
-  tab.finger_up()
+  dig(tab, winning_path, pointer: :finger)
   expect pip_figures(tab) == ["100 barrels", "7 embers", "65 min"]
 }
 

@@ -1,8 +1,8 @@
 import random
 import test_tabs { BoundingBox, BrowserTab, css, wait }
 import ../helpers {
-  Device, Spot, cutaway, dig, headline, hold, open_window, pip_figures, saved_routes, spot_of,
-  store_park, winning_path,
+  Pointer, Spot, cutaway, dig, headline, hold, open_window, pip_figures, saved_routes, spot_of,
+  store_park, swipe, winning_path,
 }
 import ../rules/geyser { Geyser }
 import ../rules/ground { all_squares }
@@ -18,25 +18,25 @@ fn scroll_to_bottom(tab: BrowserTab) {
 
 // Drags through the squares, aiming at where they were at the press. It returns false if the
 // cutaway moved before it was let go.
-fn stays_still_under(tab: BrowserTab, path: [(Int, Int)], device: Device) -> Bool {
+fn stays_still_under(tab: BrowserTab, path: [(Int, Int)], pointer: Pointer) -> Bool {
   at_press = tab.bounding_box(cutaway)
   var is_still = true
   for i, spot in path.map(square => spot_of(tab, square)) {
-    if i == 0 { device.press(tab, spot) } else { device.move(tab, spot) }
+    if i == 0 { pointer.press(tab, spot) } else { pointer.move(tab, spot) }
     if tab.bounding_box(cutaway) != at_press { is_still = false }
   }
 
-  device.let_go(tab)
+  pointer.let_go(tab)
   is_still
 }
 
 test "a detour is dug where it's aimed when the page is scrolled to the bottom" {
   set_time_limit(120s)
-  (width, height, device) = each((1280, 720, Device.mouse), (820, 1180, Device.touch_screen))
-  tab = open_window(width, height, device)
+  (width, height, pointer) = each((1280, 720, Pointer.mouse), (820, 1180, Pointer.finger))
+  tab = open_window(width, height, pointer)
   scroll_to_bottom(tab)
   expect tab.bounding_box(css(".masthead")).y < 0.0
-  expect stays_still_under(tab, [(10, 4), (11, 4), (11, 3), (11, 2), (10, 2)], device)
+  expect stays_still_under(tab, [(10, 4), (11, 4), (11, 3), (11, 2), (10, 2)], pointer)
   expect saved_routes(tab, "opening_day") == ["", "RRURURUULURU"]
 }
 
@@ -68,13 +68,10 @@ fn any_stroke(tab: BrowserTab, plan: Plan, edit generator: random.Rng) -> List<(
 
 test "no stroke moves the ground, in any window and whatever is dug" {
   set_time_limit(180s)
-  (width, height, device) = each(
-    (1366, 650, Device.mouse),
-    (820, 1180, Device.touch_screen),
-    (1024, 700, Device.touch_screen),
-  )
+  (width, height, pointer) =
+    each((1366, 650, Pointer.mouse), (820, 1180, Pointer.finger), (1024, 700, Pointer.finger))
 
-  tab = open_window(width, height, device)
+  tab = open_window(width, height, pointer)
   var generator = random.new(width)
   for park in [Park.opening_day, Park.your_own] {
     tab.click(park.title)
@@ -82,7 +79,7 @@ test "no stroke moves the ground, in any window and whatever is dug" {
       setup = setup_with(park, solution(park)[..channels])
       store_park(tab, park, setup)
       scroll_to_bottom(tab)
-      expect stays_still_under(tab, any_stroke(tab, setup.plan, edit generator), device)
+      expect stays_still_under(tab, any_stroke(tab, setup.plan, edit generator), pointer)
     }
   }
 }
@@ -102,16 +99,16 @@ test "the ground stays still until a press is let go, whatever else makes the pa
   scroll_to_bottom(tab)
   (before, on_channel) = (tab.bounding_box(cutaway), spot_of(tab, (4, 3)))
   match cause {
-    "a rock" => Device.mouse.press(tab, on_channel)
+    "a rock" => Pointer.mouse.press(tab, on_channel)
     "the keyboard" => {
-      Device.mouse.move(tab, on_channel)
+      Pointer.mouse.move(tab, on_channel)
       for key in ["space", "down"] { tab.press(key) }
     }
     "Undo" => {
-      Device.mouse.press(tab, on_channel)
+      Pointer.mouse.press(tab, on_channel)
       for _ in 0..2 { tab.press("ctrl+z") }
     }
-    else => Device.mouse.move(tab, on_channel)
+    else => Pointer.mouse.move(tab, on_channel)
   }
 
   wait(250ms)
@@ -122,11 +119,7 @@ test "the ground stays still until a press is let go, whatever else makes the pa
 data Screen { tab: BrowserTab, width: F64, height: F64 }
 
 fn Screen.new(size: (Int, Int)) -> Screen {
-  Screen {
-    tab: open_window(size.0, size.1, :touch_screen),
-    width: F64(size.0),
-    height: F64(size.1),
-  }
+  Screen { tab: open_window(size.0, size.1, :finger), width: F64(size.0), height: F64(size.1) }
 }
 
 fn Screen.shows(self, box: BoundingBox) -> Bool {
@@ -154,40 +147,38 @@ fn Screen.places_clear_of(self, taken: [BoundingBox]) -> List<Spot> {
   places
 }
 
-// Scrolls by up to that many pixels, and returns false if the page didn't move.
-fn Screen.swipe(self, down: F64) -> Bool {
+// Swipes to scroll by up to that many pixels, and returns false if the page didn't move.
+fn Screen.scroll(self, down: F64) -> Bool {
   (places, before) = (@places_clear_of(@swipe_catchers()), @tab.bounding_box(cutaway))
   from = (if down > 0.0 { places.last() } else { places.first() }) else return false
-  Device.touch_screen.press(@tab, from)
-  Device.touch_screen.move(@tab, (from.0, (from.1 - down).clamp(1.0, @height - 1.0)))
-  Device.touch_screen.let_go(@tab)
+  swipe(@tab, from, (from.1 - down).clamp(1.0, @height - 1.0))
   @tab.bounding_box(cutaway) != before
 }
 
-fn Screen.swipe_to(self, target: Str, down: F64) {
-  while not @shows(@tab.bounding_box(target)) { expect @swipe(down) }
+fn Screen.scroll_to(self, target: Str, down: F64) {
+  while not @shows(@tab.bounding_box(target)) { expect @scroll(down) }
 }
 
 test "a phone that's held sideways can be swiped from end to end, and won" {
   set_time_limit(180s)
   phone = Screen(each((844, 390), (667, 375)))
   tab = phone.tab
-  phone.swipe_to(css(".ledger"), 250.0)
-  phone.swipe_to(css(".masthead"), -250.0)
+  phone.scroll_to(css(".ledger"), 250.0)
+  phone.scroll_to(css(".masthead"), -250.0)
   expect saved_routes(tab, "opening_day") is none
 
-  while not phone.shows_spring_and_vents() { expect phone.swipe(100.0) }
-  expect stays_still_under(tab, winning_path, :touch_screen)
+  while not phone.shows_spring_and_vents() { expect phone.scroll(100.0) }
+  expect stays_still_under(tab, winning_path, :finger)
   expect saved_routes(tab, "opening_day") == ["LLUUULLUUU", "RRURUUUURU"]
-  phone.swipe_to("Skip to closing time", 100.0)
+  phone.scroll_to("Skip to closing time", 100.0)
   tab.tap("Skip to closing time")
-  phone.swipe_to(css(".report h2"), 100.0)
+  phone.scroll_to(css(".report h2"), 100.0)
   expect headline(tab) == "Promise kept!"
 }
 
 test "on any touch screen the ground fits, and there's room to swipe however far it's scrolled" {
   set_time_limit(180s)
-  tab = open_window(390, 844, :touch_screen)
+  tab = open_window(390, 844, :finger)
   tab.click(each("Opening Day", "Your Park"))
   var generator = random.new(1)
   for _ in 0..20 {
@@ -215,27 +206,25 @@ test "turning the wheel during a press digs nothing until the pointer moves" {
 
   // The wheel is turned at the canvas's middle, which is on the channel. No hand is quite still.
   (x, y) = (before.x + before.width / 2.0, before.y + before.height / 2.0)
-  Device.mouse.press(tab, (x - 1.0, y))
-  Device.mouse.move(tab, (x, y))
+  Pointer.mouse.press(tab, (x - 1.0, y))
+  Pointer.mouse.move(tab, (x, y))
   tab.scroll_by(cutaway, 0.0, 100.0)
   wait(250ms)
   expect tab.bounding_box(cutaway).y == before.y - 100.0 and not pip_figures(tab).is_empty()
-  Device.mouse.move(tab, (x + 1.0, y))
+  Pointer.mouse.move(tab, (x + 1.0, y))
   tab.pointer_up()
   expect saved_routes(tab, "opening_day") == ["UU", ""]
 }
 
 test "no swipe that scrolls changes the park, whichever control it starts on" {
   set_time_limit(180s)
-  tab = open_window(390, 1000, :touch_screen)
+  tab = open_window(390, 1000, :finger)
   store_park(tab, :your_own, setup_with(:your_own, solution(:your_own)))
   for button in ["Your Park", "Granite", "Pause"] { tab.click(button) }
   saved = tab.stored(:local, "notebook")
   for control in tab.bounding_boxes(css("main :is(button, input, [role=tab])")) {
     (x, y) = (control.x + control.width * 0.2, control.y + control.height / 2.0)
-    Device.touch_screen.press(tab, (x, y))
-    Device.touch_screen.move(tab, (x, y - 60.0))
-    Device.touch_screen.let_go(tab)
+    swipe(tab, (x, y), y - 60.0)
     expect tab.bounding_box(css("body")).y < 0.0 and tab.stored(:local, "notebook") == saved
     tab.scroll_by(css(".report"), 0.0, -1000.0)
   }

@@ -1,7 +1,7 @@
 import test_tabs { BrowserTab, css, role, wait }
 import ../helpers {
-  Device, color_at, dig, headline, middle_of, open_game, open_window, pip_figures, point_at,
-  saved_routes, winning_path,
+  Pointer, color_at, dig, headline, middle_of, open_game, open_window, pip_figures, point_at,
+  saved_routes, swipe, winning_path,
 }
 import ../rules/notebook
 import ../rules/parks { Park }
@@ -198,12 +198,10 @@ test "digging is invited only to a geyser that's in the promise" {
 
 test "a swipe that starts on the flow's slider only scrolls, and the slider still works after it" {
   set_time_limit(120s)
-  tab = open_window(390, 844, :touch_screen)
+  tab = open_window(390, 844, :finger)
   tab.click("Your Park")
   track = tab.bounding_box("Spring’s flow")
-  Device.touch_screen.press(tab, (track.x + 5.0, track.y + 20.0))
-  Device.touch_screen.move(tab, (track.x + 5.0, track.y - 100.0))
-  Device.touch_screen.let_go(tab)
+  swipe(tab, (track.x + 5.0, track.y + 20.0), track.y - 100.0)
   expect tab.bounding_box("Spring’s flow").y < track.y and tab.stored(:local, "notebook") is none
   expect tab.value("Spring’s flow") == "10" and tab.is_visible("10 barrels a minute")
 
@@ -215,7 +213,7 @@ test "a swipe that starts on the flow's slider only scrolls, and the slider stil
 
 test "a slide that's interrupted leaves the slider and the park at the old flow" {
   set_time_limit(120s)
-  tab = open_window(390, 844, :touch_screen)
+  tab = open_window(390, 844, :finger)
   tab.click("Your Park")
   tab.finger_down("Spring’s flow", tab.bounding_box("Spring’s flow").width / 2.0, 20.0)
   tab.finger_move("Spring’s flow", 1.0, 20.0)
@@ -235,12 +233,12 @@ test "a double click that closes a dialog puts no rock behind it" {
   saved = tab.stored(:local, "notebook")
   for (opener, closer) in [("Reset the park", "Cancel"), ("How to play", "Back to the park")] {
     tab.click(opener)
-    Device.mouse.double_click(tab, css("dialog"), middle_of(tab, closer))
+    Pointer.mouse.double_click(tab, css("dialog"), middle_of(tab, closer))
     expect tab.count(css("dialog")) == 0 and tab.stored(:local, "notebook") == saved
   }
 
   tab.click("Reset the park")
-  Device.mouse.double_click(tab, css("dialog"), middle_of(tab, "Reset"))
+  Pointer.mouse.double_click(tab, css("dialog"), middle_of(tab, "Reset"))
   expect notebook.read(tab.stored(:local, "notebook") else "")?.setup(:your_own)
     == Park.your_own.fresh_setup()
   tab.click("Undo")
