@@ -1,10 +1,11 @@
 import json
 import test_tabs { BoundingBox, BrowserTab, css, wait }
 import ./helpers {
-  Pointer, answer, cold_path, color_of, consult, cutaway, dig, hasty_path, headline, hold,
-  middle_of, open_game, open_window, store_park, thinking, wait_for_answer, winning_path,
+  answer, cold_path, color_of, consult, cutaway, desktop, dig, hasty_path, headline, hold,
+  middle_of, open_game, open_own_park, pause_with_granite_in_hand, phone, thinking, touch_screen,
+  wait_for_answer, winning_path,
 }
-import ./rules/helpers as rules { setup_with, solution }
+import ./rules/helpers as rules { solution }
 import ./rules/notebook { Notebook }
 
 with test_tabs
@@ -24,10 +25,6 @@ test "the page fits a phone, and can be won there" {
   expect not tab.overflows_horizontally(css("html"))
 }
 
-fn open_phone(has_touch_screen: Bool) -> BrowserTab {
-  open_window(390, 844, if has_touch_screen { :finger } else { :mouse })
-}
-
 fn shows_cutaway_and_verdict(tab: BrowserTab) -> Bool {
   (ground, verdict) = (tab.bounding_box(cutaway), tab.bounding_box(css(".report [role=status]")))
   0.0 <= ground.y and ground.y + ground.height <= verdict.y and verdict.y + verdict.height <= 844.0
@@ -35,7 +32,7 @@ fn shows_cutaway_and_verdict(tab: BrowserTab) -> Bool {
 
 test "a phone shows the verdict with the whole cutaway, which stays where it was" {
   set_time_limit(120s)
-  tab = open_phone(each(true, false))
+  tab = open_game(device: each(phone, desktop(390, 844)))
   before = tab.bounding_box(cutaway)
   hold(tab, hasty_path)
   expect headline(tab) == "Warming up" and tab.bounding_box(cutaway) == before
@@ -50,7 +47,7 @@ test "a phone shows the verdict with the whole cutaway, which stays where it was
 
 test "every park has its cutaway and its verdict on a phone's first screen" {
   set_time_limit(120s)
-  tab = open_phone(true)
+  tab = open_game(device: phone)
   for park in Park.all {
     tab.click(park.title)
     expect tab.bounding_box(css(".masthead")).y >= 0.0 and shows_cutaway_and_verdict(tab)
@@ -58,7 +55,7 @@ test "every park has its cutaway and its verdict on a phone's first screen" {
 }
 
 test "the star that comes with a kept promise doesn't move a phone's cutaway" {
-  tab = open_phone(true)
+  tab = open_game(device: phone)
   before = tab.bounding_box(cutaway)
   tab.store(:local, "notebook", json.encode(Notebook {
     won: Park.all.map(park => Text(park.name)),
@@ -68,7 +65,7 @@ test "the star that comes with a kept promise doesn't move a phone's cutaway" {
 }
 
 test "a phone's verdict stays where it is as Play turns to Pause and Replay" {
-  tab = open_phone(true)
+  tab = open_game(device: phone)
   tab.click("Pause")
   top = tab.bounding_box(css(".report")).y
   for button in ["Play", "Skip to closing time"] {
@@ -88,7 +85,7 @@ fn shows_help_too(tab: BrowserTab) -> Bool {
 
 test "a phone shows each step of the ranger's help with the whole cutaway, which stays still" {
   set_time_limit(120s)
-  tab = open_phone(each(true, false))
+  tab = open_game(device: each(phone, desktop(390, 844)))
   before = tab.bounding_box(cutaway)
   dig(tab, cold_path)
   tab.click("Ask the ranger")
@@ -102,7 +99,7 @@ test "a phone shows each step of the ranger's help with the whole cutaway, which
 
 test "each of the ranger's parks has room on a phone for a plan of two channels" {
   set_time_limit(180s)
-  tab = open_phone(true)
+  tab = open_game(device: phone)
   dig(tab, [(11, 0), (7, 6)])
   for park in Park.all[..7] {
     tab.click(park.title)
@@ -113,7 +110,7 @@ test "each of the ranger's parks has room on a phone for a plan of two channels"
 
 test "the park with the tallest sign has room on a phone for a plan beside Next park" {
   set_time_limit(120s)
-  tab = open_phone(true)
+  tab = open_game(device: phone)
   tab.click("Long Way Round")
   _ = consult(tab)
   tab.click("Show me")
@@ -132,14 +129,6 @@ test "How to play explains asking the ranger, and the two stars" {
   expect tab.has_text(css(".shortcuts"), "Ask the ranger")
 }
 
-// Granite is in hand, and the day stands still, so the page changes only if something is pressed.
-fn open_workshop(width: Int, height: Int, pointer: Pointer) -> BrowserTab {
-  tab = open_window(width, height, pointer)
-  store_park(tab, :your_own, setup_with(:your_own, solution(:your_own)))
-  for button in ["Your Park", "Granite", "Pause"] { tab.click(button) }
-  tab
-}
-
 // What's saved, and all that a press on the page could change.
 fn state_of(tab: BrowserTab) -> (Text?, List<Text>) {
   (
@@ -150,8 +139,9 @@ fn state_of(tab: BrowserTab) -> (Text?, List<Text>) {
 
 test "a double click outside a dialog only closes it, whatever is behind" {
   set_time_limit(180s)
-  pointer = each(Pointer.mouse, Pointer.finger)
-  tab = open_workshop(1500, 900, pointer)
+  device = each(desktop(1500, 900), touch_screen(1500, 900))
+  tab = open_own_park(routes: solution(:your_own), device: device)
+  pause_with_granite_in_hand(tab)
   before = state_of(tab)
   behind = tab.bounding_boxes(css("canvas, input, button:enabled"))
   var tried = 0
@@ -161,7 +151,7 @@ test "a double click outside a dialog only closes it, whatever is behind" {
     if tab.bounding_box(css("dialog")).overlaps(BoundingBox { ..box, x: spot.0, width: 1.0 }) {
       tab.press("escape")
     } else {
-      pointer.double_click(tab, css("dialog"), spot)
+      device.pointer.double_click(tab, css("dialog"), spot)
       tried += 1
     }
 
@@ -174,19 +164,15 @@ test "a double click outside a dialog only closes it, whatever is behind" {
 
 test "a double click on a button that closes a dialog or a toast does no more, in any window" {
   set_time_limit(180s)
-  (width, height, pointer) = each(
-    (1280, 900, Pointer.mouse),
-    (390, 844, Pointer.finger),
-    (820, 1180, Pointer.finger),
-    (667, 375, Pointer.finger),
-  )
+  device = each(desktop(1280, 900), phone, touch_screen(820, 1180), touch_screen(667, 375))
 
-  tab = open_workshop(width, height, pointer)
+  tab = open_own_park(routes: solution(:your_own), device: device)
+  pause_with_granite_in_hand(tab)
   before = state_of(tab)
   for (opener, closer) in [("Reset the park", "Cancel"), ("How to play", "Back to the park")] {
     tab.click(opener)
     tab.focus(closer)
-    pointer.double_click(tab, css("dialog"), middle_of(tab, closer))
+    device.pointer.double_click(tab, css("dialog"), middle_of(tab, closer))
     wait(1s)
     expect state_of(tab) == before
   }
@@ -195,15 +181,14 @@ test "a double click on a button that closes a dialog or a toast does no more, i
   dig(tab, [(7, 1)])
   tab.click("Granite")
   tab.focus(cutaway)
-  pointer.double_click(tab, css(".toast"), middle_of(tab, css(".toast button")))
+  device.pointer.double_click(tab, css(".toast"), middle_of(tab, css(".toast button")))
   wait(1s)
   expect state_of(tab) == before
 }
 
 test "random clicks and keys don't break the page, or unbalance the ledger" {
   set_time_limit(180s)
-  tab = open_game()
-  tab.click("Your Park")
+  tab = open_own_park()
   dig(tab, [(7, 6), (4, 6), (4, 0)])
   tab.run_random_steps(40)
   figures = tab.texts(css(".ledger dd")).filter_map(figure => figure.replace(",", "").to_int())

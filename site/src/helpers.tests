@@ -1,27 +1,46 @@
 // What the page tests share.
 import json
 import test_tabs { BrowserTab, TestColor, becomes_true, css, open_blank_tab, wait }
+import ./rules/helpers as rules { setup_with }
 import ./rules/notebook { Notebook }
 import ./rules/parks { Park }
 import ./rules/trial { Setup }
 
 pub const cutaway = css("#cutaway")
 
+// The size of a window, and what it's worked with. One for a finger has a touch screen.
+pub data Device { width: Int, height: Int, pointer: Pointer }
+
+pub fn desktop(width: Int, height: Int) -> Device { Device { width, height, pointer: :mouse } }
+
+pub fn touch_screen(width: Int, height: Int) -> Device {
+  Device { width, height, pointer: :finger }
+}
+
+pub const phone = touch_screen(390, 844)
+const usual_device = desktop(1280, 800)
+
 // Every frame has to be painted, so the tests use few of them.
-pub fn open_game() -> BrowserTab {
+pub fn open_game(device: Device = usual_device) -> BrowserTab {
   tab = open_blank_tab()
   tab.set_frame_rate(4)
+  tab.resize(device.width, device.height)
+  if device.pointer != :mouse { tab.add_touch_screen() }
   tab.visit("/")
   tab
 }
 
-pub fn open_window(width: Int, height: Int, pointer: Pointer) -> BrowserTab {
-  tab = open_blank_tab()
-  tab.set_frame_rate(4)
-  tab.resize(width, height)
-  if pointer != :mouse { tab.add_touch_screen() }
-  tab.visit("/")
+// Any routes are there already, and not as steps for Undo. With none, no notebook is saved.
+pub fn open_own_park(routes: [Text] = [], device: Device = usual_device) -> BrowserTab {
+  tab = open_game(device: device)
+  if not routes.is_empty() { store_park(tab, :your_own, setup_with(:your_own, routes)) }
+  tab.click("Your Park")
   tab
+}
+
+// After this, Your Park changes only if something is pressed, and a press on the ground changes it.
+pub fn pause_with_granite_in_hand(tab: BrowserTab) {
+  for button in ["Granite", "Pause"] { tab.click(button) }
 }
 
 pub fn store_park(tab: BrowserTab, park: Park, setup: Setup) {
@@ -139,6 +158,9 @@ pub fn clock(tab: BrowserTab) -> Text { tab.texts(css(".clock"))[0] }
 pub fn go_to_minute(tab: BrowserTab, minute: Int) { tab.type("Time of day", "{minute}") }
 
 pub fn headline(tab: BrowserTab) -> Text { tab.texts(css(".report h2"))[0] }
+
+// Two channels in Your Park, which one detour would mend.
+pub const straight_routes: List<Text> = ["LLLUUUUUU", "RRRUUUUUU"]
 
 // A cold channel for Pip in the first park, which one detour would mend.
 pub const cold_path = [(7, 6), (7, 0), (3, 0)]

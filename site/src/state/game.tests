@@ -1,8 +1,8 @@
 import json
 import test_tabs { BrowserTab, css, role, wait }
 import ../helpers {
-  clock, cutaway, dig, go_to_minute, hasty_path, headline, hold, open_game, pip_figures,
-  winning_path,
+  clock, cutaway, dig, go_to_minute, hasty_path, headline, hold, open_game, open_own_park,
+  pip_figures, winning_path,
 }
 import ../rules/notebook { Design }
 
@@ -103,8 +103,7 @@ fn saves(known: Notebook) -> List<Notebook> {
 
 test "a stroke and Undo outlast another tab's save just when it leaves the open park as it was" {
   set_time_limit(180s)
-  tab = open_game()
-  tab.click(role(:tab, "Your Park"))
+  tab = open_own_park()
   dig(tab, [(7, 6), (4, 6)])
   hold(tab, [(4, 6), (4, 0)])
 

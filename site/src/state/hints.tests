@@ -1,7 +1,7 @@
 import test_tabs { BrowserTab, css, wait }
 import ../helpers {
-  answer, clock, cold_path, consult, dig, go_to_minute, hold, open_game, store_park, thinking,
-  wait_for_answer, winning_path,
+  answer, clock, cold_path, consult, dig, go_to_minute, hold, open_game, open_own_park, store_park,
+  straight_routes, thinking, wait_for_answer, winning_path,
 }
 import ../rules/helpers as rules { setup_with }
 import ../rules/parks { Park }
@@ -14,13 +14,6 @@ const opening_detour =
   "Try a detour in Pip’s channel. Pip’s would hold 100 barrels and pass 7 embers."
 
 const own_detour = "Try a detour in Pip’s channel. Pip’s would hold 110 barrels and pass 8 embers."
-
-fn open_own_park(routes: [Text]) -> BrowserTab {
-  tab = open_game()
-  store_park(tab, :your_own, setup_with(:your_own, routes))
-  tab.click("Your Park")
-  tab
-}
 
 test "an answer can be dismissed, and one without a plan goes when a channel changes" {
   tab = open_game()
@@ -75,7 +68,7 @@ test "a question that's still being thought about is dropped by any change, or b
 
 test "a question that's still being thought about is dropped when Your Park is reshaped" {
   set_time_limit(120s)
-  tab = open_own_park(["LLLUUUUUU", "RRRUUUUUU"])
+  tab = open_own_park(routes: straight_routes)
   tab.click("Ask the ranger")
   expect answer(tab) == thinking
 
@@ -108,7 +101,7 @@ test "a plan outlasts digging, undoing and starting over, and goes once it has b
 
 test "a plan goes for good when a change of any kind blocks it, or makes it lose" {
   set_time_limit(180s)
-  tab = open_own_park(["LLLUUUUUU", "RRRUUUUUU"])
+  tab = open_own_park(routes: straight_routes)
   tab.click("Add a turn")
   tab.click("Undo")
   expect consult(tab) == own_detour
@@ -137,7 +130,7 @@ test "a plan goes for good when a change of any kind blocks it, or makes it lose
 
 test "a plan outlasts a rock in a far corner, Undo, Redo, a reset and another tab's change" {
   set_time_limit(120s)
-  tab = open_own_park(["LLLUUUUUU", "RRRUUUUUU"])
+  tab = open_own_park(routes: straight_routes)
   expect consult(tab) == own_detour
   tab.click("Granite")
   dig(tab, [(0, 0)])
@@ -152,7 +145,7 @@ test "a plan outlasts a rock in a far corner, Undo, Redo, a reset and another ta
 }
 
 test "a plan outlasts a reset that only fills in the channels" {
-  tab = open_own_park(["LLLUUUUUU", "RRRUUUUUU"])
+  tab = open_own_park(routes: straight_routes)
   tab.click("Magma")
   for _ in 0..2 { dig(tab, [(2, 3)]) }
   expect consult(tab) == own_detour
@@ -175,7 +168,7 @@ test "an answer goes on a reload, and when another park is opened, even a copy o
 
 test "the ranger says when rock walls a geyser off, and when no way was found" {
   set_time_limit(120s)
-  tab = open_own_park([])
+  tab = open_own_park()
   tab.click("Granite")
   for square in [(3, 0), (5, 0), (4, 1)] { dig(tab, [square]) }
   expect consult(tab) == "Rock walls Pip off from the spring."
@@ -188,7 +181,7 @@ test "the ranger says when rock walls a geyser off, and when no way was found" {
 }
 
 test "channels that fill most of the ground get their detour" {
-  tab = open_own_park([
+  tab = open_own_park(routes: [
     "LLLLLLLURRRRRRRULLLLLLLUURRRRRRRULLLLLLLURRRR",
     "RRRRRRRULLLLLLURRRRRRUULLLLLLURRRRRRULLLL",
   ])

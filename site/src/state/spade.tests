@@ -1,6 +1,6 @@
 import test_tabs { css }
 import ../helpers {
-  color_of, dig, hasty_path, hold, open_game, pip_figures, point_at, winning_path,
+  color_of, dig, hasty_path, hold, open_game, open_own_park, pip_figures, point_at, winning_path,
 }
 
 with test_tabs
@@ -68,8 +68,7 @@ test "a swipe that starts in the sky leaves the channel under it alone" {
 }
 
 test "a press in the sky puts no rock on the channel under it" {
-  tab = open_game()
-  tab.click("Your Park")
+  tab = open_own_park()
   dig(tab, [(7, 6), (5, 6), (5, 0), (4, 0)])
   tab.click("Granite")
   dig(tab, [(5, -1)])

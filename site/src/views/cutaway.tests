@@ -1,8 +1,9 @@
 import random
 import test_tabs { BoundingBox, BrowserTab, css, wait }
 import ../helpers {
-  Pointer, Spot, cutaway, dig, headline, hold, open_window, pip_figures, saved_routes, spot_of,
-  store_park, swipe, winning_path,
+  Pointer, Spot, cutaway, desktop, dig, headline, hold, open_game, open_own_park,
+  pause_with_granite_in_hand, phone, pip_figures, saved_routes, spot_of, store_park, swipe,
+  touch_screen, winning_path,
 }
 import ../rules/geyser { Geyser }
 import ../rules/ground { all_squares }
@@ -32,18 +33,17 @@ fn stays_still_under(tab: BrowserTab, path: [(Int, Int)], pointer: Pointer) -> B
 
 test "a detour is dug where it's aimed when the page is scrolled to the bottom" {
   set_time_limit(120s)
-  (width, height, pointer) = each((1280, 720, Pointer.mouse), (820, 1180, Pointer.finger))
-  tab = open_window(width, height, pointer)
+  device = each(desktop(1280, 720), touch_screen(820, 1180))
+  tab = open_game(device: device)
   scroll_to_bottom(tab)
   expect tab.bounding_box(css(".masthead")).y < 0.0
-  expect stays_still_under(tab, [(10, 4), (11, 4), (11, 3), (11, 2), (10, 2)], pointer)
+  expect stays_still_under(tab, [(10, 4), (11, 4), (11, 3), (11, 2), (10, 2)], device.pointer)
   expect saved_routes(tab, "opening_day") == ["", "RRURURUULURU"]
 }
 
 test "so is a detour in Your Park's only channel" {
   set_time_limit(120s)
-  tab = open_window(1280, 720, :mouse)
-  tab.click("Your Park")
+  tab = open_own_park(device: desktop(1280, 720))
   dig(tab, [(7, 6), (4, 6), (4, 0)])
   scroll_to_bottom(tab)
   expect stays_still_under(tab, [(4, 4), (3, 4), (3, 2), (4, 2)], :mouse)
@@ -68,26 +68,24 @@ fn any_stroke(tab: BrowserTab, plan: Plan, edit generator: random.Rng) -> List<(
 
 test "no stroke moves the ground, in any window and whatever is dug" {
   set_time_limit(180s)
-  (width, height, pointer) =
-    each((1366, 650, Pointer.mouse), (820, 1180, Pointer.finger), (1024, 700, Pointer.finger))
+  device = each(desktop(1366, 650), touch_screen(820, 1180), touch_screen(1024, 700))
 
-  tab = open_window(width, height, pointer)
-  var generator = random.new(width)
+  tab = open_game(device: device)
+  var generator = random.new(device.width)
   for park in [Park.opening_day, Park.your_own] {
     tab.click(park.title)
     for channels in 0..=2 {
       setup = setup_with(park, solution(park)[..channels])
       store_park(tab, park, setup)
       scroll_to_bottom(tab)
-      expect stays_still_under(tab, any_stroke(tab, setup.plan, edit generator), pointer)
+      expect stays_still_under(tab, any_stroke(tab, setup.plan, edit generator), device.pointer)
     }
   }
 }
 
 test "the ground stays still until a press is let go, whatever else makes the page shorter" {
   set_time_limit(120s)
-  tab = open_window(1280, 720, :mouse)
-  tab.click("Your Park")
+  tab = open_own_park(device: desktop(1280, 720))
   dig(tab, [(7, 6), (4, 6), (4, 0)])
   cause = each("a rock", "the keyboard", "Undo", "a scroll to a new bottom")
   if cause == "a rock" { tab.click("Granite") }
@@ -119,7 +117,11 @@ test "the ground stays still until a press is let go, whatever else makes the pa
 data Screen { tab: BrowserTab, width: F64, height: F64 }
 
 fn Screen.new(size: (Int, Int)) -> Screen {
-  Screen { tab: open_window(size.0, size.1, :finger), width: F64(size.0), height: F64(size.1) }
+  Screen {
+    tab: open_game(device: touch_screen(size.0, size.1)),
+    width: F64(size.0),
+    height: F64(size.1),
+  }
 }
 
 fn Screen.shows(self, box: BoundingBox) -> Bool {
@@ -161,24 +163,24 @@ fn Screen.scroll_to(self, target: Str, down: F64) {
 
 test "a phone that's held sideways can be swiped from end to end, and won" {
   set_time_limit(180s)
-  phone = Screen(each((844, 390), (667, 375)))
-  tab = phone.tab
-  phone.scroll_to(css(".ledger"), 250.0)
-  phone.scroll_to(css(".masthead"), -250.0)
+  screen = Screen(each((844, 390), (667, 375)))
+  tab = screen.tab
+  screen.scroll_to(css(".ledger"), 250.0)
+  screen.scroll_to(css(".masthead"), -250.0)
   expect saved_routes(tab, "opening_day") is none
 
-  while not phone.shows_spring_and_vents() { expect phone.scroll(100.0) }
+  while not screen.shows_spring_and_vents() { expect screen.scroll(100.0) }
   expect stays_still_under(tab, winning_path, :finger)
   expect saved_routes(tab, "opening_day") == ["LLUUULLUUU", "RRURUUUURU"]
-  phone.scroll_to("Skip to closing time", 100.0)
+  screen.scroll_to("Skip to closing time", 100.0)
   tab.tap("Skip to closing time")
-  phone.scroll_to(css(".report h2"), 100.0)
+  screen.scroll_to(css(".report h2"), 100.0)
   expect headline(tab) == "Promise kept!"
 }
 
 test "on any touch screen the ground fits, and there's room to swipe however far it's scrolled" {
   set_time_limit(180s)
-  tab = open_window(390, 844, :finger)
+  tab = open_game(device: phone)
   tab.click(each("Opening Day", "Your Park"))
   var generator = random.new(1)
   for _ in 0..20 {
@@ -200,7 +202,7 @@ test "on any touch screen the ground fits, and there's room to swipe however far
 
 test "turning the wheel during a press digs nothing until the pointer moves" {
   set_time_limit(120s)
-  tab = open_window(1280, 650, :mouse)
+  tab = open_game(device: desktop(1280, 650))
   store_park(tab, :opening_day, setup_with(:opening_day, ["UUUUUULLLL"]))
   before = tab.bounding_box(cutaway)
 
@@ -218,9 +220,8 @@ test "turning the wheel during a press digs nothing until the pointer moves" {
 
 test "no swipe that scrolls changes the park, whichever control it starts on" {
   set_time_limit(180s)
-  tab = open_window(390, 1000, :finger)
-  store_park(tab, :your_own, setup_with(:your_own, solution(:your_own)))
-  for button in ["Your Park", "Granite", "Pause"] { tab.click(button) }
+  tab = open_own_park(routes: solution(:your_own), device: touch_screen(390, 1000))
+  pause_with_granite_in_hand(tab)
   saved = tab.stored(:local, "notebook")
   for control in tab.bounding_boxes(css("main :is(button, input, [role=tab])")) {
     (x, y) = (control.x + control.width * 0.2, control.y + control.height / 2.0)

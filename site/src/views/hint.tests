@@ -1,7 +1,7 @@
 import test_tabs { BrowserTab, TestColor, css, role }
 import ../helpers {
-  answer, cold_path, color_at, color_of, consult, cutaway, dig, headline, open_game, pip_figures,
-  point_at, saved_routes, wait_for_answer, winning_path,
+  answer, cold_path, color_at, color_of, consult, cutaway, dig, headline, open_game, open_own_park,
+  pip_figures, point_at, saved_routes, straight_routes, wait_for_answer, winning_path,
 }
 
 with test_tabs
@@ -84,7 +84,7 @@ test "Dig it for me puts back a kept channel that has been changed since" {
 
 test "the chalk goes with its plan at a flow where that would lose, and Undo doesn't bring it back" {
   set_time_limit(120s)
-  tab = own_park_with_channels()
+  tab = open_own_park(routes: straight_routes)
   _ = consult(tab)
   tab.click("Show me")
   expect is_chalked(tab, 3, 3) and is_chalked(tab, 3, 2) and not is_chalked(tab, 3, 4)
@@ -206,14 +206,6 @@ test "a chalked plan earns silver even when nothing can be saved" {
 
 const own_detour = "Try a detour in Pip’s channel. Pip’s would hold 110 barrels and pass 8 embers."
 
-fn own_park_with_channels() -> BrowserTab {
-  tab = open_game()
-  tab.click("Your Park")
-  dig(tab, [(7, 6), (4, 6), (4, 0)])
-  dig(tab, [(7, 6), (10, 6), (10, 0)])
-  tab
-}
-
 fn put_rock(tab: BrowserTab, rock: Str, square: (Int, Int)) {
   tab.click(rock)
   dig(tab, [square])
@@ -230,7 +222,7 @@ fn shows_own_detour(tab: BrowserTab) -> Bool {
 
 test "a chalked plan outlasts granite, which Dig it for me and its Undo leave where it is" {
   set_time_limit(120s)
-  tab = own_park_with_channels()
+  tab = open_own_park(routes: straight_routes)
   _ = consult(tab)
   tab.click("Show me")
   put_rock(tab, "Granite", (7, 3))
@@ -259,7 +251,7 @@ fn point_at_flow(tab: BrowserTab, flow: Int) {
 
 test "words alone outlast a drag of the flow, Undo and Redo, and are dug at the new flow" {
   set_time_limit(120s)
-  tab = own_park_with_channels()
+  tab = open_own_park(routes: straight_routes)
   _ = consult(tab)
   point_at_flow(tab, 10)
   tab.pointer_down()
@@ -289,8 +281,7 @@ fn has_chalk_on(tab: BrowserTab, squares: [(Int, Int)]) -> Bool {
 
 test "a plan's embers follow the magma, and it's dug under the new promise" {
   set_time_limit(180s)
-  tab = open_game()
-  tab.click("Your Park")
+  tab = open_own_park()
   tab.click("Remove a turn")
   expect consult(tab) == "Try a new plan. Pip’s would hold 110 barrels and pass 5 embers."
   tab.click("Show me")
@@ -312,8 +303,7 @@ test "a plan's embers follow the magma, and it's dug under the new promise" {
 
 test "a plan outlasts a rock that cuts back the player's own route" {
   set_time_limit(120s)
-  tab = open_game()
-  tab.click("Your Park")
+  tab = open_own_park()
   dig(tab, [(7, 6), (4, 6), (4, 5)])
   words = consult(tab)
   tab.click("Show me")
@@ -326,7 +316,7 @@ test "a plan outlasts a rock that cuts back the player's own route" {
 
 test "an answer without a plan goes when a rock is added" {
   set_time_limit(120s)
-  tab = own_park_with_channels()
+  tab = open_own_park(routes: straight_routes)
   dig(tab, [(4, 3), (3, 3), (3, 2), (4, 2)])
   expect saved_routes(tab, "your_own") == ["LLLUUULURUU", "RRRUUUUUU"]
   expect consult(tab) == "These channels will do. Let the day run."
@@ -336,7 +326,7 @@ test "an answer without a plan goes when a rock is added" {
 
 test "a plan that has outlasted a rock still goes when another park is opened" {
   set_time_limit(120s)
-  tab = own_park_with_channels()
+  tab = open_own_park(routes: straight_routes)
   _ = consult(tab)
   tab.click("Show me")
   put_rock(tab, "Granite", (7, 3))
@@ -376,8 +366,7 @@ test "chalk that leaves the spring by a new square can be traced, as one step fo
 
 test "tracing such chalk digs no stray route when only one channel is finished" {
   set_time_limit(120s)
-  tab = open_game()
-  tab.click("Your Park")
+  tab = open_own_park()
   tab.click("Remove a turn")
   put_rock(tab, "Magma", (2, 3))
   put_rock(tab, "Magma", (5, 6))

@@ -1,18 +1,12 @@
 import test_tabs { BrowserTab, css, role, wait }
 import ../helpers {
-  Pointer, color_at, dig, headline, middle_of, open_game, open_window, pip_figures, point_at,
-  saved_routes, swipe, winning_path,
+  Pointer, color_at, desktop, dig, headline, middle_of, open_game, open_own_park, phone,
+  pip_figures, point_at, saved_routes, swipe, winning_path,
 }
 import ../rules/notebook
 import ../rules/parks { Park }
 
 with test_tabs
-
-fn open_own_park() -> BrowserTab {
-  tab = open_game()
-  tab.click(role(:tab, "Your Park"))
-  tab
-}
 
 // Adds magma at (5, 3) and granite at (7, 3), sets the flow to 5 and promises "Pip twice".
 fn make_design(tab: BrowserTab) {
@@ -198,8 +192,7 @@ test "digging is invited only to a geyser that's in the promise" {
 
 test "a swipe that starts on the flow's slider only scrolls, and the slider still works after it" {
   set_time_limit(120s)
-  tab = open_window(390, 844, :finger)
-  tab.click("Your Park")
+  tab = open_own_park(device: phone)
   track = tab.bounding_box("Spring’s flow")
   swipe(tab, (track.x + 5.0, track.y + 20.0), track.y - 100.0)
   expect tab.bounding_box("Spring’s flow").y < track.y and tab.stored(:local, "notebook") is none
@@ -213,8 +206,7 @@ test "a swipe that starts on the flow's slider only scrolls, and the slider stil
 
 test "a slide that's interrupted leaves the slider and the park at the old flow" {
   set_time_limit(120s)
-  tab = open_window(390, 844, :finger)
-  tab.click("Your Park")
+  tab = open_own_park(device: phone)
   tab.finger_down("Spring’s flow", tab.bounding_box("Spring’s flow").width / 2.0, 20.0)
   tab.finger_move("Spring’s flow", 1.0, 20.0)
   expect tab.is_visible("1 barrel a minute")
@@ -225,8 +217,7 @@ test "a slide that's interrupted leaves the slider and the park at the old flow"
 
 test "a double click that closes a dialog puts no rock behind it" {
   set_time_limit(120s)
-  tab = open_window(1920, 1080, :mouse)
-  tab.click("Your Park")
+  tab = open_own_park(device: desktop(1920, 1080))
   dig(tab, [(7, 6), (11, 6), (11, 2), (10, 2), (10, 0)])
   tab.click("Granite")
   expect saved_routes(tab, "your_own") == ["RRRRUUUULUU", ""]
