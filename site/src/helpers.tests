@@ -1,6 +1,6 @@
 // What the page tests share.
 import json
-import test_tabs { BrowserTab, TestColor, becomes_true, css, open_blank_tab, wait }
+import test_tabs { BrowserTab, TestColor, becomes_true, css, open_blank_tab, role, wait }
 import ./rules/helpers as rules { setup_with }
 import ./rules/notebook { Notebook }
 import ./rules/parks { Park }
@@ -49,8 +49,12 @@ pub fn store_park(tab: BrowserTab, park: Park, setup: Setup) {
   tab.store(:local, "notebook", json.encode(saved))
 }
 
+pub fn saved_notebook(tab: BrowserTab) -> Notebook? {
+  notebook.read(tab.stored(:local, "notebook") else "")
+}
+
 pub fn saved_routes(tab: BrowserTab, park: Str) -> List<Text>? {
-  notebook.read(tab.stored(:local, "notebook") else "")?.routes.get(park)
+  saved_notebook(tab)?.routes.get(park)
 }
 
 // The middle of a square in the picture, which is 900 across. A negative row is in the sky.
@@ -147,23 +151,37 @@ pub fn dig(tab: BrowserTab, path: [(Int, Int)], pointer: Pointer = :mouse) {
   pointer.let_go(tab)
 }
 
-// Two channels for Pip in the first park. One keeps the promise, and the other is too hot.
-pub const winning_path = [(7, 6), (5, 6), (5, 3), (3, 3), (3, 0)]
-pub const hasty_path = [(7, 6), (3, 6), (3, 0)]
+// `rock` is the name on its button, which stays pressed.
+pub fn put_rock(tab: BrowserTab, rock: Str, square: (Int, Int)) {
+  tab.click(rock)
+  dig(tab, [square])
+}
 
-pub fn pip_figures(tab: BrowserTab) -> List<Text> { tab.texts(css(".geyser.for-small dd")) }
+pub fn has_granite(tab: BrowserTab, square: (Int, Int)) -> Bool {
+  point_at(tab, square)
+  tab.texts(css("#whereabouts"))
+    == ["Standing at column {square.0 + 1}, depth {square.1 + 1}: granite"]
+}
 
-pub fn clock(tab: BrowserTab) -> Text { tab.texts(css(".clock"))[0] }
+pub fn press_keys(tab: BrowserTab, keys: Str) {
+  for key in keys.words() { tab.press(key) }
+}
 
 pub fn go_to_minute(tab: BrowserTab, minute: Int) { tab.type("Time of day", "{minute}") }
 
+pub fn clock(tab: BrowserTab) -> Text { tab.texts(css(".clock"))[0] }
+
 pub fn headline(tab: BrowserTab) -> Text { tab.texts(css(".report h2"))[0] }
 
-// Two channels in Your Park, which one detour would mend.
-pub const straight_routes: List<Text> = ["LLLUUUUUU", "RRRUUUUUU"]
+pub fn pip_figures(tab: BrowserTab) -> List<Text> { tab.texts(css(".geyser.for-small dd")) }
 
-// A cold channel for Pip in the first park, which one detour would mend.
-pub const cold_path = [(7, 6), (7, 0), (3, 0)]
+// The titles of the parks that have a star of either kind.
+pub fn starred_parks(tab: BrowserTab) -> List<Text> { tab.texts(css("[role=tab]:has(.won)")) }
+
+// What a screen reader calls each kind of star that's shown just once.
+pub fn star_labels(tab: BrowserTab) -> List<Text> {
+  ["solved", "solved with help"].filter(it => tab.count(role(:img, it)) == 1).map(it => Text(it))
+}
 
 pub const thinking = "The ranger is thinking…"
 
@@ -178,3 +196,16 @@ pub fn consult(tab: BrowserTab) -> Text {
   tab.click("Ask the ranger")
   wait_for_answer(tab)
 }
+
+// Two channels for Pip in the first park. One keeps the promise, and the other is too hot.
+pub const winning_path = [(7, 6), (5, 6), (5, 3), (3, 3), (3, 0)]
+pub const hasty_path = [(7, 6), (3, 6), (3, 0)]
+
+// A cold channel for Pip in the first park, which one detour would mend.
+pub const cold_path = [(7, 6), (7, 0), (3, 0)]
+
+// Two channels in Your Park, and what the ranger says of them.
+pub const straight_routes: List<Text> = ["LLLUUUUUU", "RRRUUUUUU"]
+
+pub const own_detour =
+  "Try a detour in Pip’s channel. Pip’s would hold 110 barrels and pass 8 embers."

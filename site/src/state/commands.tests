@@ -1,11 +1,9 @@
-import test_tabs { BrowserTab, css }
-import ../helpers { clock, cutaway, dig, hasty_path, hold, open_game, pip_figures, point_at }
+import test_tabs { css }
+import ../helpers {
+  clock, cutaway, dig, hasty_path, hold, open_game, pip_figures, point_at, press_keys,
+}
 
 with test_tabs
-
-fn press_keys(tab: BrowserTab, keys: Str) {
-  for key in keys.words() { tab.press(key) }
-}
 
 test "the first park can be won with the keyboard alone" {
   tab = open_game()

@@ -2,15 +2,13 @@ import json
 import test_tabs { BrowserTab, css, role, wait }
 import ../helpers {
   clock, cutaway, dig, go_to_minute, hasty_path, headline, hold, open_game, open_own_park,
-  pip_figures, winning_path,
+  pip_figures, saved_notebook, starred_parks, winning_path,
 }
 import ../rules/notebook { Design }
 
 with test_tabs
 
 fn pace(tab: BrowserTab) -> Text { pip_figures(tab).last() else "no channel" }
-
-fn stars(tab: BrowserTab) -> List<Text> { tab.texts(css("[role=tab]:has(.won)")) }
 
 test "a park gets its star only when a kept promise reaches closing time" {
   tab = open_game()
@@ -19,14 +17,14 @@ test "a park gets its star only when a kept promise reaches closing time" {
   expect not tab.is_visible("Next park")
   dig(tab, [(5, 6), (5, 3), (3, 3)])
   go_to_minute(tab, 719)
-  expect stars(tab).is_empty()
+  expect starred_parks(tab).is_empty()
   go_to_minute(tab, 720)
-  expect stars(tab) == ["Opening Day"]
+  expect starred_parks(tab) == ["Opening Day"]
 
   tab.click("Next park")
   expect tab.texts(css(".sign h2")) == ["Pip, then Old Thunder"]
   expect clock(tab) == "6:00" and tab.is_disabled("Play") and tab.is_disabled("Undo")
-  expect stars(tab) == ["Opening Day"]
+  expect starred_parks(tab) == ["Opening Day"]
 }
 
 test "a day that's in order but too quiet gets no star" {
@@ -35,7 +33,9 @@ test "a day that's in order but too quiet gets no star" {
   dig(tab, [(7, 6), (5, 6), (5, 0), (3, 0)])
   dig(tab, [(7, 6), (8, 6), (8, 0), (11, 0)])
   tab.click("Skip to closing time")
-  expect headline(tab) == "Too quiet" and stars(tab).is_empty() and not tab.is_visible("Next park")
+  expect headline(tab) == "Too quiet"
+    and starred_parks(tab).is_empty()
+    and not tab.is_visible("Next park")
 }
 
 test "channels, stars and the open park outlast a reload" {
@@ -46,7 +46,7 @@ test "channels, stars and the open park outlast a reload" {
   dig(tab, [(6, 6), (6, 5), (8, 5), (8, 4), (12, 4), (12, 0)])
   tab.click("Skip to closing time")
   tab.reload()
-  expect pace(tab) == "31 min" and stars(tab) == ["Three Cheers"]
+  expect pace(tab) == "31 min" and starred_parks(tab) == ["Three Cheers"]
   tab.click(role(:tab, "Opening Day"))
   expect pace(tab) == "65 min"
 }
@@ -86,7 +86,7 @@ test "a star that's won in another tab costs no stroke here, and nothing that ca
   hold(second, [(5, 4), (5, 0)])
   first.click("Skip to closing time")
   second.pointer_up()
-  expect pace(second) == "31 min" and stars(second) == ["Opening Day"]
+  expect pace(second) == "31 min" and starred_parks(second) == ["Opening Day"]
   second.click("Undo")
   expect pace(second) == "no channel" and second.is_enabled("Undo")
 }
@@ -107,7 +107,7 @@ test "a stroke and Undo outlast another tab's save just when it leaves the open 
   dig(tab, [(7, 6), (4, 6)])
   hold(tab, [(4, 6), (4, 0)])
 
-  before = notebook.read(tab.stored(:local, "notebook") else "") else panic("nothing was saved")
+  before = saved_notebook(tab) else panic("nothing was saved")
   after = saves(before)[each(0..5)]
   tab.store(:local, "notebook", json.encode(after))
   is_untouched = after.setup(:your_own) == before.setup(:your_own)
@@ -148,13 +148,13 @@ test "a damaged design costs no stars or channels, even once the notebook is sav
     + `"design": {"flow": 0, "round": [], "magma": [], "granite": []}}`
   tab.store(:local, "notebook", damaged)
   tab.reload()
-  expect stars(tab) == ["Opening Day"] and pace(tab) == "40 min"
+  expect starred_parks(tab) == ["Opening Day"] and pace(tab) == "40 min"
 
   tab.click(role(:tab, "Your Park"))
   expect tab.is_visible("The spring gives 10 barrels a minute.")
   tab.click("Remove a turn")
   tab.reload()
-  expect stars(tab) == ["Opening Day"] and tab.texts(css(".sign h2")) == ["Pip twice"]
+  expect starred_parks(tab) == ["Opening Day"] and tab.texts(css(".sign h2")) == ["Pip twice"]
   expect tab.stored(:local, "notebook.replaced") == damaged
 }
 
@@ -172,7 +172,7 @@ test "a save that can't be read gets a notice, until the fresh game is first sav
   set_time_limit(180s)
   damaged = each(cut_off, `{"won": 7}`)
   tab = open_with_saved(damaged)
-  expect tab.is_visible(notice) and stars(tab).is_empty()
+  expect tab.is_visible(notice) and starred_parks(tab).is_empty()
   tab.set_frame_rate(1)
   wait(1m)
   expect tab.is_visible(notice)
@@ -219,5 +219,5 @@ test "there's no notice on a first visit, or when part of the save was rescued" 
   expect not tab.is_visible(notice)
   tab.store(:local, "notebook", `{"won": ["opening_day"], "routes": 7}`)
   tab.reload()
-  expect not tab.is_visible(notice) and stars(tab) == ["Opening Day"]
+  expect not tab.is_visible(notice) and starred_parks(tab) == ["Opening Day"]
 }

@@ -1,7 +1,7 @@
 import test_tabs { BrowserTab, css, wait }
 import ../helpers {
-  answer, clock, cold_path, consult, dig, go_to_minute, hold, open_game, open_own_park, store_park,
-  straight_routes, thinking, wait_for_answer, winning_path,
+  answer, clock, cold_path, consult, dig, go_to_minute, hold, open_game, open_own_park, own_detour,
+  put_rock, store_park, straight_routes, thinking, wait_for_answer, winning_path,
 }
 import ../rules/helpers as rules { setup_with }
 import ../rules/parks { Park }
@@ -12,8 +12,6 @@ const will_do = "These channels will do. Let the day run."
 
 const opening_detour =
   "Try a detour in Pip’s channel. Pip’s would hold 100 barrels and pass 7 embers."
-
-const own_detour = "Try a detour in Pip’s channel. Pip’s would hold 110 barrels and pass 8 embers."
 
 test "an answer can be dismissed, and one without a plan goes when a channel changes" {
   tab = open_game()
@@ -111,14 +109,8 @@ test "a plan goes for good when a change of any kind blocks it, or makes it lose
       tab.press("tab")
     }
     "promise" => tab.click("Remove a turn")
-    "granite" => {
-      tab.click("Granite")
-      dig(tab, [(3, 2)])
-    }
-    "magma" => {
-      tab.click("Magma")
-      dig(tab, [(9, 3)])
-    }
+    "granite" => put_rock(tab, "Granite", (3, 2))
+    "magma" => put_rock(tab, "Magma", (9, 3))
     "redo" => tab.click("Redo")
     else => store_park(tab, :your_own, Setup { ..setup_with(:your_own, []), flow: 11 })
   }
@@ -132,8 +124,7 @@ test "a plan outlasts a rock in a far corner, Undo, Redo, a reset and another ta
   set_time_limit(120s)
   tab = open_own_park(routes: straight_routes)
   expect consult(tab) == own_detour
-  tab.click("Granite")
-  dig(tab, [(0, 0)])
+  put_rock(tab, "Granite", (0, 0))
   expect answer(tab) == own_detour
   for button in ["Undo", "Redo", "Reset the park", "Reset"] {
     tab.click(button)

@@ -1,6 +1,7 @@
 import test_tabs { css }
 import ../helpers {
-  color_of, dig, hasty_path, hold, open_game, open_own_park, pip_figures, point_at, winning_path,
+  color_of, dig, hasty_path, hold, open_game, open_own_park, pip_figures, point_at, put_rock,
+  winning_path,
 }
 
 with test_tabs
@@ -70,8 +71,7 @@ test "a swipe that starts in the sky leaves the channel under it alone" {
 test "a press in the sky puts no rock on the channel under it" {
   tab = open_own_park()
   dig(tab, [(7, 6), (5, 6), (5, 0), (4, 0)])
-  tab.click("Granite")
-  dig(tab, [(5, -1)])
+  put_rock(tab, "Granite", (5, -1))
   expect pip_figures(tab) == ["90 barrels", "0 embers", "too cold"]
   dig(tab, [(5, 0)])
   expect pip_figures(tab).is_empty()

@@ -1,7 +1,8 @@
-import test_tabs { BrowserTab, TestColor, css, role }
+import test_tabs { BrowserTab, TestColor, css }
 import ../helpers {
-  answer, cold_path, color_at, color_of, consult, cutaway, dig, headline, open_game, open_own_park,
-  pip_figures, point_at, saved_routes, straight_routes, wait_for_answer, winning_path,
+  answer, cold_path, color_at, color_of, consult, cutaway, dig, has_granite, headline, open_game,
+  open_own_park, own_detour, pip_figures, point_at, press_keys, put_rock, saved_routes, star_labels,
+  straight_routes, wait_for_answer, winning_path,
 }
 
 with test_tabs
@@ -133,10 +134,6 @@ test "all three steps can be taken with the keyboard, and the chalk is read out"
 
 const detour_path = [(7, 3), (3, 3), (3, 0)]
 
-fn stars(tab: BrowserTab) -> List<Text> {
-  ["solved", "solved with help"].filter(it => tab.count(role(:img, it)) == 1).map(it => Text(it))
-}
-
 fn win_by(tab: BrowserTab, path: [(Int, Int)]) {
   tab.click("Start over")
   dig(tab, path)
@@ -154,14 +151,14 @@ test "a traced plan earns silver, even after a reload, and any other win earns g
   tab.reload()
   tab.click("Skip to closing time")
   expect tab.is_visible("All 12 eruptions came in order.") and tab.is_visible("Next park")
-  expect stars(tab) == ["solved with help"]
+  expect star_labels(tab) == ["solved with help"]
   tab.reload()
-  expect stars(tab) == ["solved with help"] and tab.count(css(".won svg")) == 2
+  expect star_labels(tab) == ["solved with help"] and tab.count(css(".won svg")) == 2
 
   win_by(tab, winning_path)
-  expect stars(tab) == ["solved"] and tab.count(css(".won svg")) == 1
+  expect star_labels(tab) == ["solved"] and tab.count(css(".won svg")) == 1
   win_by(tab, [(7, 6)][..] + detour_path)
-  expect stars(tab) == ["solved"]
+  expect star_labels(tab) == ["solved"]
 }
 
 test "words alone cost nothing" {
@@ -170,7 +167,7 @@ test "words alone cost nothing" {
   _ = consult(tab)
   dig(tab, detour_path)
   tab.click("Skip to closing time")
-  expect stars(tab) == ["solved"]
+  expect star_labels(tab) == ["solved"]
 }
 
 test "a plan that was chalked in one tab, and dug by the ranger, earns silver in another" {
@@ -183,14 +180,14 @@ test "a plan that was chalked in one tab, and dug by the ranger, earns silver in
   first.click("Dig it for me")
   expect answer(second) == ""
   second.click("Skip to closing time")
-  expect stars(first) == ["solved with help"] and stars(second) == ["solved with help"]
+  expect star_labels(first) == ["solved with help"] and star_labels(second) == ["solved with help"]
 }
 
 test "a star that was saved before there was silver is gold" {
   tab = open_game()
   tab.store(:local, "notebook", `{"won": ["drought"]}`)
   tab.reload()
-  expect stars(tab) == ["solved"]
+  expect star_labels(tab) == ["solved"]
 }
 
 test "a chalked plan earns silver even when nothing can be saved" {
@@ -201,19 +198,7 @@ test "a chalked plan earns silver even when nothing can be saved" {
   tab.focus("Show me")
   for _ in 0..2 { tab.press("enter") }
   tab.press("s")
-  expect stars(tab) == ["solved with help"]
-}
-
-const own_detour = "Try a detour in Pip’s channel. Pip’s would hold 110 barrels and pass 8 embers."
-
-fn put_rock(tab: BrowserTab, rock: Str, square: (Int, Int)) {
-  tab.click(rock)
-  dig(tab, [square])
-}
-
-fn has_granite(tab: BrowserTab, square: (Int, Int)) -> Bool {
-  point_at(tab, square)
-  tab.has_text(css("#whereabouts"), "granite")
+  expect star_labels(tab) == ["solved with help"]
 }
 
 fn shows_own_detour(tab: BrowserTab) -> Bool {
@@ -232,7 +217,8 @@ test "a chalked plan outlasts granite, which Dig it for me and its Undo leave wh
   expect saved_routes(tab, "your_own") == ["LLLUUULURUU", "RRRUUUUUU"] and has_granite(tab, (7, 3))
   expect answer(tab) == "" and pip_figures(tab)[..2] == ["110 barrels", "8 embers"]
   tab.click("Skip to closing time")
-  expect tab.is_visible("All 13 eruptions came in order.") and stars(tab) == ["solved with help"]
+  expect tab.is_visible("All 13 eruptions came in order.")
+    and star_labels(tab) == ["solved with help"]
 
   tab.click("Undo")
   expect saved_routes(tab, "your_own") == ["LLLUUUUUU", "RRRUUUUUU"] and has_granite(tab, (7, 3))
@@ -354,12 +340,13 @@ test "chalk that leaves the spring by a new square can be traced, as one step fo
   } else {
     tab.focus(cutaway)
     point_at(tab, (7, 6))
-    for key in "space left up left up space".words() { tab.press(key) }
+    press_keys(tab, "space left up left up space")
   }
 
   expect saved_routes(tab, "drought") == ["RUURRUUUU", "LULUULUUU"] and answer(tab) == ""
   tab.click("Skip to closing time")
-  expect tab.is_visible("All 17 eruptions came in order.") and stars(tab) == ["solved with help"]
+  expect tab.is_visible("All 17 eruptions came in order.")
+    and star_labels(tab) == ["solved with help"]
   tab.click("Undo")
   expect saved_routes(tab, "drought") == ["RUURRUUUU", "UULLULUUU"]
 }

@@ -1,19 +1,17 @@
 import test_tabs { BrowserTab, css, role, wait }
 import ../helpers {
-  Pointer, color_at, desktop, dig, headline, middle_of, open_game, open_own_park, phone,
-  pip_figures, point_at, saved_routes, swipe, winning_path,
+  Pointer, color_at, desktop, dig, has_granite, headline, middle_of, open_game, open_own_park,
+  phone, pip_figures, point_at, put_rock, saved_notebook, saved_routes, starred_parks, swipe,
+  winning_path,
 }
-import ../rules/notebook
 import ../rules/parks { Park }
 
 with test_tabs
 
 // Adds magma at (5, 3) and granite at (7, 3), sets the flow to 5 and promises "Pip twice".
 fn make_design(tab: BrowserTab) {
-  tab.click("Magma")
-  dig(tab, [(5, 3)])
-  tab.click("Granite")
-  dig(tab, [(7, 3)])
+  put_rock(tab, "Magma", (5, 3))
+  put_rock(tab, "Granite", (7, 3))
   tab.type("Spring’s flow", "5")
   tab.click("Remove a turn")
   tab.click("Spade")
@@ -26,12 +24,7 @@ fn has_design_and_channel(tab: BrowserTab) -> Bool {
     and tab.value("Spring’s flow") == "5"
     and tab.is_visible("5 barrels a minute")
     and pip_figures(tab) == ["90 barrels", "9 embers", "52 min"]
-    and has_granite(tab)
-}
-
-fn has_granite(tab: BrowserTab) -> Bool {
-  point_at(tab, (7, 3))
-  tab.texts(css("#whereabouts")) == ["Standing at column 8, depth 4: granite"]
+    and has_granite(tab, (7, 3))
 }
 
 test "a player builds a park with a promise of their own, which outlasts a reload" {
@@ -39,8 +32,7 @@ test "a player builds a park with a promise of their own, which outlasts a reloa
   tab = open_own_park()
   dig(tab, [(7, 6), (4, 6), (4, 0)])
   expect pip_figures(tab) == ["90 barrels", "3 embers", "126 min"]
-  tab.click("Magma")
-  dig(tab, [(5, 3)])
+  put_rock(tab, "Magma", (5, 3))
   tab.type("Spring’s flow", "5")
   tab.click("Remove a turn")
   tab.reload()
@@ -139,10 +131,9 @@ test "Reset the park asks first, keeps the star, and is one step for Undo" {
   tab.click("Reset")
   expect tab.texts(css(".sign h2")) == ["Pip twice, then Old Thunder"]
   expect tab.value("Spring’s flow") == "10" and pip_figures(tab).is_empty()
-  expect notebook.read(tab.stored(:local, "notebook") else "")?.setup(:your_own)
-    == Park.your_own.fresh_setup()
+  expect saved_notebook(tab)?.setup(:your_own) == Park.your_own.fresh_setup()
   expect tab.is_disabled("Reset the park") and tab.is_disabled("Start over")
-  expect tab.texts(css("[role=tab]:has(.won)")) == ["Your Park"]
+  expect starred_parks(tab) == ["Your Park"]
 
   tab.press("ctrl+z")
   expect has_design_and_channel(tab) and tab.is_enabled("Reset the park")
@@ -230,12 +221,11 @@ test "a double click that closes a dialog puts no rock behind it" {
 
   tab.click("Reset the park")
   Pointer.mouse.double_click(tab, css("dialog"), middle_of(tab, "Reset"))
-  expect notebook.read(tab.stored(:local, "notebook") else "")?.setup(:your_own)
-    == Park.your_own.fresh_setup()
+  expect saved_notebook(tab)?.setup(:your_own) == Park.your_own.fresh_setup()
   tab.click("Undo")
   expect tab.stored(:local, "notebook") == saved
 
   wait(1s)
   dig(tab, [(7, 3)])
-  expect has_granite(tab)
+  expect has_granite(tab, (7, 3))
 }
