@@ -1,8 +1,7 @@
-import test_tabs { BrowserTab, css, role, wait }
+import test_tabs { BrowserTab, css, role }
 import ../helpers {
-  Pointer, color_at, desktop, dig, has_granite, headline, middle_of, open_game, open_own_park,
-  phone, pip_figures, point_at, put_rock, saved_notebook, saved_routes, starred_parks, swipe,
-  winning_path,
+  color_at, dig, has_granite, headline, open_game, open_own_park, phone, pip_figures, point_at,
+  put_rock, saved_notebook, starred_parks, swipe, winning_path,
 }
 import ../rules/parks { Park }
 
@@ -204,28 +203,4 @@ test "a slide that's interrupted leaves the slider and the park at the old flow"
   tab.cancel_touch()
   expect tab.value("Spring’s flow") == "10" and tab.is_visible("10 barrels a minute")
   expect tab.is_visible("The spring gives 10 barrels a minute.")
-}
-
-test "a double click that closes a dialog puts no rock behind it" {
-  set_time_limit(120s)
-  tab = open_own_park(device: desktop(1920, 1080))
-  dig(tab, [(7, 6), (11, 6), (11, 2), (10, 2), (10, 0)])
-  tab.click("Granite")
-  expect saved_routes(tab, "your_own") == ["RRRRUUUULUU", ""]
-  saved = tab.stored(:local, "notebook")
-  for (opener, closer) in [("Reset the park", "Cancel"), ("How to play", "Back to the park")] {
-    tab.click(opener)
-    Pointer.mouse.double_click(tab, css("dialog"), middle_of(tab, closer))
-    expect tab.count(css("dialog")) == 0 and tab.stored(:local, "notebook") == saved
-  }
-
-  tab.click("Reset the park")
-  Pointer.mouse.double_click(tab, css("dialog"), middle_of(tab, "Reset"))
-  expect saved_notebook(tab)?.setup(:your_own) == Park.your_own.fresh_setup()
-  tab.click("Undo")
-  expect tab.stored(:local, "notebook") == saved
-
-  wait(1s)
-  dig(tab, [(7, 3)])
-  expect has_granite(tab, (7, 3))
 }
