@@ -151,6 +151,20 @@ pub fn dig(tab: BrowserTab, path: [(Int, Int)], pointer: Pointer = :mouse) {
   pointer.let_go(tab)
 }
 
+// Drags through the squares, aiming at where they were at the press. It returns false if the
+// cutaway moved before it was let go.
+pub fn stays_still_under(tab: BrowserTab, path: [(Int, Int)], pointer: Pointer) -> Bool {
+  at_press = tab.bounding_box(cutaway)
+  var is_still = true
+  for i, spot in path.map(square => spot_of(tab, square)) {
+    if i == 0 { pointer.press(tab, spot) } else { pointer.move(tab, spot) }
+    if tab.bounding_box(cutaway) != at_press { is_still = false }
+  }
+
+  pointer.let_go(tab)
+  is_still
+}
+
 // `rock` is the name on its button, which stays pressed.
 pub fn put_rock(tab: BrowserTab, rock: Str, square: (Int, Int)) {
   tab.click(rock)
