@@ -72,6 +72,12 @@ pub fn color_at(tab: BrowserTab, x: F64, y: F64) -> TestColor {
   tab.color_at(cutaway, x * scale, y * scale)
 }
 
+// A square that's still to dig has a dashed ring, whose first dash is to the right of the embers.
+pub fn is_chalked(tab: BrowserTab, column: Int, row: Int) -> Bool {
+  color = color_at(tab, F64(52 + 60 * column), F64(209 + 60 * row))
+  color.r > 230 and color.b > 190
+}
+
 // A point of the window.
 pub type Spot = (F64, F64)
 

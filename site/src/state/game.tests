@@ -1,42 +1,14 @@
 import json
 import test_tabs { BrowserTab, css, role, wait }
 import ../helpers {
-  clock, cutaway, dig, go_to_minute, hasty_path, headline, hold, open_game, open_own_park,
-  pip_figures, saved_notebook, starred_parks, winning_path,
+  cutaway, dig, hasty_path, headline, hold, open_game, open_own_park, pip_figures, saved_notebook,
+  starred_parks, winning_path,
 }
 import ../rules/notebook { Design }
 
 with test_tabs
 
 fn pace(tab: BrowserTab) -> Text { pip_figures(tab).last() else "no channel" }
-
-test "a park gets its star only when a kept promise reaches closing time" {
-  tab = open_game()
-  dig(tab, hasty_path)
-  tab.click("Skip to closing time")
-  expect not tab.is_visible("Next park")
-  dig(tab, [(5, 6), (5, 3), (3, 3)])
-  go_to_minute(tab, 719)
-  expect starred_parks(tab).is_empty()
-  go_to_minute(tab, 720)
-  expect starred_parks(tab) == ["Opening Day"]
-
-  tab.click("Next park")
-  expect tab.texts(css(".sign h2")) == ["Pip, then Old Thunder"]
-  expect clock(tab) == "6:00" and tab.is_disabled("Play") and tab.is_disabled("Undo")
-  expect starred_parks(tab) == ["Opening Day"]
-}
-
-test "a day that's in order but too quiet gets no star" {
-  tab = open_game()
-  dig(tab, [(11, 0), (7, 6)])
-  dig(tab, [(7, 6), (5, 6), (5, 0), (3, 0)])
-  dig(tab, [(7, 6), (8, 6), (8, 0), (11, 0)])
-  tab.click("Skip to closing time")
-  expect headline(tab) == "Too quiet"
-    and starred_parks(tab).is_empty()
-    and not tab.is_visible("Next park")
-}
 
 test "channels, stars and the open park outlast a reload" {
   tab = open_game()

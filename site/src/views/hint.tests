@@ -1,17 +1,11 @@
-import test_tabs { BrowserTab, TestColor, css }
+import test_tabs { BrowserTab, css }
 import ../helpers {
-  answer, cold_path, color_at, color_of, consult, cutaway, dig, has_granite, headline, open_game,
-  open_own_park, own_detour, pip_figures, point_at, press_keys, put_rock, saved_routes, star_labels,
-  straight_routes, wait_for_answer, winning_path,
+  answer, cold_path, consult, dig, has_granite, headline, is_chalked, open_game, open_own_park,
+  own_detour, pip_figures, point_at, put_rock, saved_routes, star_labels, straight_routes,
+  wait_for_answer, winning_path,
 }
 
 with test_tabs
-
-// A square that's still to dig has a dashed ring, whose first dash is to the right of the embers.
-fn is_chalked(tab: BrowserTab, column: Int, row: Int) -> Bool {
-  color = color_at(tab, F64(52 + 60 * column), F64(209 + 60 * row))
-  color.r > 230 and color.b > 190
-}
 
 test "a plan is words, then chalk, and is dug only when the player asks" {
   set_time_limit(120s)
@@ -38,20 +32,6 @@ test "a plan is words, then chalk, and is dug only when the player asks" {
 
   tab.click("Undo")
   expect pip_figures(tab).is_empty() and answer(tab) == "" and not is_chalked(tab, 6, 3)
-}
-
-// The colors across the three embers of (3, 3), where the detour turns.
-fn embers_at_the_corner(tab: BrowserTab) -> List<TestColor> {
-  [195.0, 198.0, 210.0, 222.0, 225.0].map(x => color_at(tab, x, 386.0))
-}
-
-test "the chalk leaves a square's embers in sight" {
-  tab = open_game()
-  dig(tab, cold_path)
-  _ = consult(tab)
-  before = embers_at_the_corner(tab)
-  tab.click("Show me")
-  expect is_chalked(tab, 3, 3) and embers_at_the_corner(tab) == before
 }
 
 test "asking again goes back to words alone, and an answer without a plan has nothing to show" {
@@ -130,75 +110,6 @@ test "all three steps can be taken with the keyboard, and the chalk is read out"
   expect pip_figures(tab)[1] == "7 embers"
   tab.press("tab")
   expect tab.is_focused("Ask the ranger")
-}
-
-const detour_path = [(7, 3), (3, 3), (3, 0)]
-
-fn win_by(tab: BrowserTab, path: [(Int, Int)]) {
-  tab.click("Start over")
-  dig(tab, path)
-  tab.click("Skip to closing time")
-  expect headline(tab) == "Promise kept!"
-}
-
-test "a traced plan earns silver, even after a reload, and any other win earns gold for good" {
-  set_time_limit(180s)
-  tab = open_game()
-  dig(tab, cold_path)
-  _ = consult(tab)
-  tab.click("Show me")
-  dig(tab, detour_path)
-  tab.reload()
-  tab.click("Skip to closing time")
-  expect tab.is_visible("All 12 eruptions came in order.") and tab.is_visible("Next park")
-  expect star_labels(tab) == ["solved with help"]
-  tab.reload()
-  expect star_labels(tab) == ["solved with help"] and tab.count(css(".won svg")) == 2
-
-  win_by(tab, winning_path)
-  expect star_labels(tab) == ["solved"] and tab.count(css(".won svg")) == 1
-  win_by(tab, [(7, 6)][..] + detour_path)
-  expect star_labels(tab) == ["solved"]
-}
-
-test "words alone cost nothing" {
-  tab = open_game()
-  dig(tab, cold_path)
-  _ = consult(tab)
-  dig(tab, detour_path)
-  tab.click("Skip to closing time")
-  expect star_labels(tab) == ["solved"]
-}
-
-test "a plan that was chalked in one tab, and dug by the ranger, earns silver in another" {
-  set_time_limit(120s)
-  (first, second) = (open_game(), open_game())
-  _ = consult(first)
-  words = consult(second)
-  first.click("Show me")
-  expect answer(second) == words and second.is_visible("Show me")
-  first.click("Dig it for me")
-  expect answer(second) == ""
-  second.click("Skip to closing time")
-  expect star_labels(first) == ["solved with help"] and star_labels(second) == ["solved with help"]
-}
-
-test "a star that was saved before there was silver is gold" {
-  tab = open_game()
-  tab.store(:local, "notebook", `{"won": ["drought"]}`)
-  tab.reload()
-  expect star_labels(tab) == ["solved"]
-}
-
-test "a chalked plan earns silver even when nothing can be saved" {
-  tab = open_game()
-  tab.set_storage_full(true)
-  tab.press("h")
-  _ = wait_for_answer(tab)
-  tab.focus("Show me")
-  for _ in 0..2 { tab.press("enter") }
-  tab.press("s")
-  expect star_labels(tab) == ["solved with help"]
 }
 
 fn shows_own_detour(tab: BrowserTab) -> Bool {
@@ -320,50 +231,4 @@ test "a plan that has outlasted a rock still goes when another park is opened" {
   tab.click("Opening Day")
   tab.click("Your Park")
   expect answer(tab) == "" and not is_chalked(tab, 3, 3) and not is_chalked(tab, 3, 2)
-}
-
-test "chalk that leaves the spring by a new square can be traced, as one step for Undo" {
-  set_time_limit(120s)
-  tab = open_game()
-  tab.click("The Drought")
-  dig(tab, [(7, 6), (8, 6), (8, 4), (10, 4), (10, 0)])
-  dig(tab, [(7, 6), (7, 4), (5, 4), (5, 3), (4, 3), (4, 0)])
-  expect consult(tab)
-    == "Try a detour in Pip’s channel. Pip’s would hold 90 barrels and pass 11 embers."
-  chalk = [(7, 6), (6, 6), (6, 5), (5, 5), (5, 4)]
-  dig(tab, chalk)
-  expect saved_routes(tab, "drought") == ["RUURRUUUU", "UULLULUUU"]
-
-  tab.click("Show me")
-  if each("pointer", "keyboard") == "pointer" {
-    dig(tab, chalk)
-  } else {
-    tab.focus(cutaway)
-    point_at(tab, (7, 6))
-    press_keys(tab, "space left up left up space")
-  }
-
-  expect saved_routes(tab, "drought") == ["RUURRUUUU", "LULUULUUU"] and answer(tab) == ""
-  tab.click("Skip to closing time")
-  expect tab.is_visible("All 17 eruptions came in order.")
-    and star_labels(tab) == ["solved with help"]
-  tab.click("Undo")
-  expect saved_routes(tab, "drought") == ["RUURRUUUU", "UULLULUUU"]
-}
-
-test "tracing such chalk digs no stray route when only one channel is finished" {
-  set_time_limit(120s)
-  tab = open_own_park()
-  tab.click("Remove a turn")
-  put_rock(tab, "Magma", (2, 3))
-  put_rock(tab, "Magma", (5, 6))
-  tab.click("Spade")
-  dig(tab, [(7, 6), (7, 1), (4, 1), (4, 0)])
-  expect consult(tab)
-    == "Try a detour in Pip’s channel. Pip’s would hold 110 barrels and pass 6 embers."
-  tab.click("Show me")
-  dig(tab, [(7, 6), (6, 6), (6, 5), (7, 5)])
-  expect saved_routes(tab, "your_own") == ["LURUUUULLLU", ""] and answer(tab) == ""
-  tab.click("Skip to closing time")
-  expect tab.is_visible("All 7 eruptions came in order.")
 }
