@@ -221,8 +221,11 @@ pub fn consult(tab: BrowserTab) -> Text {
 pub const winning_path = [(7, 6), (5, 6), (5, 3), (3, 3), (3, 0)]
 pub const hasty_path = [(7, 6), (3, 6), (3, 0)]
 
-// A cold channel for Pip in the first park, which one detour would mend.
+// A cold channel for Pip in the first park, and what the ranger says of it.
 pub const cold_path = [(7, 6), (7, 0), (3, 0)]
+
+pub const opening_detour =
+  "Try a detour in Pip’s channel. Pip’s would hold 100 barrels and pass 7 embers."
 
 // Two channels in Your Park, and what the ranger says of them.
 pub const straight_routes: List<Text> = ["LLLUUUUUU", "RRRUUUUUU"]

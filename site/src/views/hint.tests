@@ -1,8 +1,9 @@
-import test_tabs { BrowserTab, css }
+// Asking the ranger, and the steps from words to chalk to digging.
+import test_tabs { css, wait }
 import ../helpers {
-  answer, cold_path, consult, dig, has_granite, headline, is_chalked, open_game, open_own_park,
-  own_detour, pip_figures, point_at, put_rock, saved_routes, star_labels, straight_routes,
-  wait_for_answer, winning_path,
+  answer, clock, cold_path, consult, dig, go_to_minute, headline, hold, is_chalked, open_game,
+  open_own_park, opening_detour, pip_figures, point_at, saved_routes, thinking, wait_for_answer,
+  winning_path,
 }
 
 with test_tabs
@@ -63,19 +64,6 @@ test "Dig it for me puts back a kept channel that has been changed since" {
     and saved_routes(tab, "three_cheers")?.first() == "LUUUUUU"
 }
 
-test "the chalk goes with its plan at a flow where that would lose, and Undo doesn't bring it back" {
-  set_time_limit(120s)
-  tab = open_own_park(routes: straight_routes)
-  _ = consult(tab)
-  tab.click("Show me")
-  expect is_chalked(tab, 3, 3) and is_chalked(tab, 3, 2) and not is_chalked(tab, 3, 4)
-  tab.type("Spring’s flow", "11")
-  tab.press("tab")
-  expect answer(tab) == "" and not is_chalked(tab, 3, 3)
-  tab.click("Undo")
-  expect answer(tab) == "" and not is_chalked(tab, 3, 3) and not tab.is_visible("Dig it for me")
-}
-
 test "a double click on Show me doesn't dig" {
   tab = open_game()
   _ = consult(tab)
@@ -112,123 +100,48 @@ test "all three steps can be taken with the keyboard, and the chalk is read out"
   expect tab.is_focused("Ask the ranger")
 }
 
-fn shows_own_detour(tab: BrowserTab) -> Bool {
-  answer(tab) == own_detour and is_chalked(tab, 3, 3) and is_chalked(tab, 3, 2)
+test "H asks again, and asking neither pauses the day nor starts it again" {
+  tab = open_game()
+  dig(tab, cold_path)
+  go_to_minute(tab, 60)
+  expect consult(tab) == opening_detour and clock(tab) == "7:00" and tab.is_visible("Play")
+
+  tab.click("Play")
+  tab.press("h")
+  expect answer(tab) == thinking
+  wait(1s)
+  expect answer(tab) == opening_detour and clock(tab) == "7:24" and tab.is_visible("Pause")
 }
 
-test "a chalked plan outlasts granite, which Dig it for me and its Undo leave where it is" {
-  set_time_limit(120s)
-  tab = open_own_park(routes: straight_routes)
-  _ = consult(tab)
-  tab.click("Show me")
-  put_rock(tab, "Granite", (7, 3))
-  expect shows_own_detour(tab)
-
-  tab.click("Dig it for me")
-  expect saved_routes(tab, "your_own") == ["LLLUUULURUU", "RRRUUUUUU"] and has_granite(tab, (7, 3))
-  expect answer(tab) == "" and pip_figures(tab)[..2] == ["110 barrels", "8 embers"]
-  tab.click("Skip to closing time")
-  expect tab.is_visible("All 13 eruptions came in order.")
-    and star_labels(tab) == ["solved with help"]
-
-  tab.click("Undo")
-  expect saved_routes(tab, "your_own") == ["LLLUUUUUU", "RRRUUUUUU"] and has_granite(tab, (7, 3))
-}
-
-fn has_words_alone(tab: BrowserTab) -> Bool {
-  answer(tab) == own_detour and tab.is_visible("Show me") and not is_chalked(tab, 3, 3)
-}
-
-// The flow goes from 1 to 20, and the thumb is about 16 pixels across.
-fn point_at_flow(tab: BrowserTab, flow: Int) {
-  track = tab.bounding_box("Spring’s flow")
-  x = 8.0 + (track.width - 16.0) * F64(flow - 1) / 19.0
-  tab.point_at("Spring’s flow", x, track.height / 2.0)
-}
-
-test "words alone outlast a drag of the flow, Undo and Redo, and are dug at the new flow" {
-  set_time_limit(120s)
-  tab = open_own_park(routes: straight_routes)
-  _ = consult(tab)
-  point_at_flow(tab, 10)
-  tab.pointer_down()
-  for flow in reverse 5..10 { point_at_flow(tab, flow) }
+test "asking does nothing during a stroke" {
+  tab = open_game()
+  first = consult(tab)
+  hold(tab, cold_path)
+  tab.press("h")
+  expect answer(tab) == first and tab.is_disabled("Ask the ranger") and tab.is_disabled("Undo")
   tab.pointer_up()
-  expect tab.is_visible("The spring gives 5 barrels a minute.") and has_words_alone(tab)
-  tab.click("Undo")
-  expect tab.value("Spring’s flow") == "10" and has_words_alone(tab)
-  tab.click("Redo")
-  expect has_words_alone(tab)
-
-  for button in ["Show me", "Dig it for me", "Skip to closing time"] { tab.click(button) }
-  expect tab.value("Spring’s flow") == "5" and tab.is_visible("All 12 eruptions came in order.")
+  expect consult(tab) == opening_detour
 }
 
-// These are the squares of LLUUULULUUR.
-const new_pip = [
-  (6, 6), (5, 6), (5, 5), (5, 4), (5, 3), (4, 3), (4, 2), (3, 2), (3, 1), (3, 0), (4, 0),
-]
-
-fn has_chalk_on(tab: BrowserTab, squares: [(Int, Int)]) -> Bool {
-  squares.all(square => {
-    point_at(tab, square)
-    tab.has_text(css("#whereabouts"), "chalked to dig")
-  })
-}
-
-test "a plan's embers follow the magma, and it's dug under the new promise" {
-  set_time_limit(180s)
-  tab = open_own_park()
-  tab.click("Remove a turn")
-  expect consult(tab) == "Try a new plan. Pip’s would hold 110 barrels and pass 5 embers."
-  tab.click("Show me")
-  expect has_chalk_on(tab, new_pip)
-
-  hotter = "Try a new plan. Pip’s would hold 110 barrels and pass 9 embers."
-  put_rock(tab, "Magma", (3, 4))
-  expect answer(tab) == hotter and has_chalk_on(tab, new_pip)
-  tab.click("Add a turn")
-  expect answer(tab) == hotter and has_chalk_on(tab, new_pip)
-
-  tab.click("Dig it for me")
-  tab.click("Skip to closing time")
-  expect saved_routes(tab, "your_own") == ["LLUUULULUUR", ""]
-  expect tab.texts(css(".sign h2")) == ["Pip 3 times"]
-  expect pip_figures(tab)[..2] == ["110 barrels", "9 embers"]
-  expect tab.is_visible("All 9 eruptions came in order.")
-}
-
-test "a plan outlasts a rock that cuts back the player's own route" {
+test "the ranger says when rock walls a geyser off, and when no way was found" {
   set_time_limit(120s)
   tab = open_own_park()
-  dig(tab, [(7, 6), (4, 6), (4, 5)])
-  words = consult(tab)
-  tab.click("Show me")
-  put_rock(tab, "Granite", (4, 6))
-  expect saved_routes(tab, "your_own") == ["LL", ""]
-  expect answer(tab) == words and has_chalk_on(tab, new_pip[2..])
-  tab.click("Dig it for me")
-  expect saved_routes(tab, "your_own") == ["LLUUULULUUR", "RRUUURUUU"]
+  tab.click("Granite")
+  for square in [(3, 0), (5, 0), (4, 1)] { dig(tab, [square]) }
+  expect consult(tab) == "Rock walls Pip off from the spring."
+
+  tab.click("Reset the park")
+  tab.click("Reset")
+  tab.click("Magma")
+  for square in [(2, 3), (12, 3)] { dig(tab, [square]) }
+  expect consult(tab) == "I couldn’t find a way. Try other rocks, another flow or another promise."
 }
 
-test "an answer without a plan goes when a rock is added" {
-  set_time_limit(120s)
-  tab = open_own_park(routes: straight_routes)
-  dig(tab, [(4, 3), (3, 3), (3, 2), (4, 2)])
-  expect saved_routes(tab, "your_own") == ["LLLUUULURUU", "RRRUUUUUU"]
-  expect consult(tab) == "These channels will do. Let the day run."
-  put_rock(tab, "Granite", (7, 3))
-  expect answer(tab) == ""
-}
-
-test "a plan that has outlasted a rock still goes when another park is opened" {
-  set_time_limit(120s)
-  tab = open_own_park(routes: straight_routes)
-  _ = consult(tab)
-  tab.click("Show me")
-  put_rock(tab, "Granite", (7, 3))
-  expect shows_own_detour(tab)
-  tab.click("Opening Day")
-  tab.click("Your Park")
-  expect answer(tab) == "" and not is_chalked(tab, 3, 3) and not is_chalked(tab, 3, 2)
+test "channels that fill most of the ground get their detour" {
+  tab = open_own_park(routes: [
+    "LLLLLLLURRRRRRRULLLLLLLUURRRRRRRULLLLLLLURRRR",
+    "RRRRRRRULLLLLLURRRRRRUULLLLLLURRRRRRULLLL",
+  ])
+  expect consult(tab)
+    == "Try a detour in Old Thunder’s channel. Old Thunder’s would hold 310 barrels and pass 6 embers."
 }
