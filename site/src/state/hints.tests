@@ -219,24 +219,30 @@ test "a plan outlasts a rock that cuts back the player's own route" {
   expect saved_routes(tab, "your_own") == ["LLUUULULUUR", "RRUUURUUU"]
 }
 
+type Change = flow | promise | granite | magma | redo | another_tab
+
+// Each of these blocks the detour in Your Park, or makes it lose.
+fn spoil_own_detour(tab: BrowserTab, change: Change) {
+  match change {
+    :flow => {
+      tab.type("Spring’s flow", "11")
+      tab.press("tab")
+    }
+    :promise => tab.click("Remove a turn")
+    :granite => put_rock(tab, "Granite", (3, 2))
+    :magma => put_rock(tab, "Magma", (9, 3))
+    :redo => tab.click("Redo")
+    :another_tab => store_park(tab, :your_own, Setup { ..setup_with(:your_own, []), flow: 11 })
+  }
+}
+
 test "a plan goes for good when a change of any kind blocks it, or makes it lose" {
   set_time_limit(180s)
   tab = open_own_park(routes: straight_routes)
   tab.click("Add a turn")
   tab.click("Undo")
   expect consult(tab) == own_detour
-  match each("flow", "promise", "granite", "magma", "redo", "another tab") {
-    "flow" => {
-      tab.type("Spring’s flow", "11")
-      tab.press("tab")
-    }
-    "promise" => tab.click("Remove a turn")
-    "granite" => put_rock(tab, "Granite", (3, 2))
-    "magma" => put_rock(tab, "Magma", (9, 3))
-    "redo" => tab.click("Redo")
-    else => store_park(tab, :your_own, Setup { ..setup_with(:your_own, []), flow: 11 })
-  }
-
+  spoil_own_detour(tab, each(Change.all))
   expect answer(tab) == ""
   tab.press("ctrl+z")
   expect answer(tab) == ""

@@ -1,8 +1,9 @@
-import test_tabs { css }
+import test_tabs { css, wait }
 import ../helpers {
-  color_of, dig, hasty_path, hold, open_game, open_own_park, pip_figures, point_at, put_rock,
-  winning_path,
+  Pointer, color_of, cutaway, desktop, dig, hasty_path, hold, open_game, open_own_park, pip_figures,
+  point_at, put_rock, saved_routes, store_park, winning_path,
 }
+import ../rules/helpers as rules { setup_with }
 
 with test_tabs
 
@@ -75,4 +76,22 @@ test "a press in the sky puts no rock on the channel under it" {
   expect pip_figures(tab) == ["90 barrels", "0 embers", "too cold"]
   dig(tab, [(5, 0)])
   expect pip_figures(tab).is_empty()
+}
+
+test "turning the wheel during a press digs nothing until the pointer moves" {
+  set_time_limit(120s)
+  tab = open_game(device: desktop(1280, 650))
+  store_park(tab, :opening_day, setup_with(:opening_day, ["UUUUUULLLL"]))
+  before = tab.bounding_box(cutaway)
+
+  // The wheel is turned at the canvas's middle, which is on the channel. No hand is quite still.
+  (x, y) = (before.x + before.width / 2.0, before.y + before.height / 2.0)
+  Pointer.mouse.press(tab, (x - 1.0, y))
+  Pointer.mouse.move(tab, (x, y))
+  tab.scroll_by(cutaway, 0.0, 100.0)
+  wait(250ms)
+  expect tab.bounding_box(cutaway).y == before.y - 100.0 and not pip_figures(tab).is_empty()
+  Pointer.mouse.move(tab, (x + 1.0, y))
+  tab.pointer_up()
+  expect saved_routes(tab, "opening_day") == ["UU", ""]
 }

@@ -1,8 +1,8 @@
 import random
 import test_tabs { BrowserTab, css, wait }
 import ../helpers {
-  Pointer, cutaway, desktop, dig, hold, open_game, open_own_park, pip_figures, saved_routes,
-  spot_of, stays_still_under, store_park, touch_screen,
+  Pointer, Spot, cutaway, desktop, dig, hold, open_game, open_own_park, pip_figures, press_keys,
+  saved_routes, spot_of, stays_still_under, store_park, touch_screen,
 }
 import ../rules/geyser { Geyser }
 import ../rules/ground { all_squares }
@@ -26,7 +26,7 @@ test "a detour is dug where it's aimed when the page is scrolled to the bottom" 
   expect saved_routes(tab, "opening_day") == ["", "RRURURUULURU"]
 }
 
-test "so is a detour in Your Park's only channel" {
+test "a detour in Your Park's only channel is dug where it's aimed when scrolled to the bottom" {
   set_time_limit(120s)
   tab = open_own_park(device: desktop(1280, 720))
   dig(tab, [(7, 6), (4, 6), (4, 0)])
@@ -68,50 +68,53 @@ test "no stroke moves the ground, in any window and whatever is dug" {
   }
 }
 
-test "the ground stays still until a press is let go, whatever else makes the page shorter" {
-  set_time_limit(120s)
+// Your Park has one channel. The page gets shorter if that's cut off, since its figures then go.
+const channel = [(7, 6), (4, 6), (4, 0)]
+
+fn open_with_one_channel() -> BrowserTab {
   tab = open_own_park(device: desktop(1280, 720))
-  dig(tab, [(7, 6), (4, 6), (4, 0)])
-  cause = each("a rock", "the keyboard", "Undo", "a scroll to a new bottom")
-  if cause == "a rock" { tab.click("Granite") }
-  if cause == "a scroll to a new bottom" {
-    tab.click("Start over")
-    hold(tab, [(7, 6), (4, 6), (4, 0)])
-  }
+  dig(tab, channel)
+  tab
+}
 
+// Scrolls to the bottom, and expects `cut_off` to cut the channel off without moving the ground.
+fn expect_still_ground(tab: BrowserTab, cut_off: fn(Spot)) {
   scroll_to_bottom(tab)
-  (before, on_channel) = (tab.bounding_box(cutaway), spot_of(tab, (4, 3)))
-  match cause {
-    "a rock" => Pointer.mouse.press(tab, on_channel)
-    "the keyboard" => {
-      Pointer.mouse.move(tab, on_channel)
-      for key in ["space", "down"] { tab.press(key) }
-    }
-    "Undo" => {
-      Pointer.mouse.press(tab, on_channel)
-      for _ in 0..2 { tab.press("ctrl+z") }
-    }
-    else => Pointer.mouse.move(tab, on_channel)
-  }
-
+  before = tab.bounding_box(cutaway)
+  cut_off(spot_of(tab, (4, 3)))
   wait(250ms)
   expect pip_figures(tab).is_empty() and tab.bounding_box(cutaway) == before
 }
 
-test "turning the wheel during a press digs nothing until the pointer moves" {
+test "the ground stays still under a press that puts a rock on the channel" {
   set_time_limit(120s)
-  tab = open_game(device: desktop(1280, 650))
-  store_park(tab, :opening_day, setup_with(:opening_day, ["UUUUUULLLL"]))
-  before = tab.bounding_box(cutaway)
+  tab = open_with_one_channel()
+  tab.click("Granite")
+  expect_still_ground(tab, on_channel => Pointer.mouse.press(tab, on_channel))
+}
 
-  // The wheel is turned at the canvas's middle, which is on the channel. No hand is quite still.
-  (x, y) = (before.x + before.width / 2.0, before.y + before.height / 2.0)
-  Pointer.mouse.press(tab, (x - 1.0, y))
-  Pointer.mouse.move(tab, (x, y))
-  tab.scroll_by(cutaway, 0.0, 100.0)
-  wait(250ms)
-  expect tab.bounding_box(cutaway).y == before.y - 100.0 and not pip_figures(tab).is_empty()
-  Pointer.mouse.move(tab, (x + 1.0, y))
-  tab.pointer_up()
-  expect saved_routes(tab, "opening_day") == ["UU", ""]
+test "the ground stays still while the keyboard's spade fills the channel in" {
+  set_time_limit(120s)
+  tab = open_with_one_channel()
+  expect_still_ground(tab, on_channel => {
+    Pointer.mouse.move(tab, on_channel)
+    press_keys(tab, "space down")
+  })
+}
+
+test "the ground stays still under a press while Undo drops its stroke and then the channel" {
+  set_time_limit(120s)
+  tab = open_with_one_channel()
+  expect_still_ground(tab, on_channel => {
+    Pointer.mouse.press(tab, on_channel)
+    press_keys(tab, "ctrl+z ctrl+z")
+  })
+}
+
+test "the ground stays still after a scroll to a bottom that the stroke itself has lowered" {
+  set_time_limit(120s)
+  tab = open_with_one_channel()
+  tab.click("Start over")
+  hold(tab, channel)
+  expect_still_ground(tab, on_channel => Pointer.mouse.move(tab, on_channel))
 }
