@@ -1,8 +1,8 @@
 // How the ranger's chalk looks on the cutaway, and how it's traced.
 import test_tabs { BrowserTab, TestColor }
 import ./helpers {
-  answer, cold_path, color_at, consult, cutaway, dig, is_chalked, open_game, open_own_park,
-  point_at, press_keys, put_rock, saved_routes, star_labels,
+  answer, cold_path, color_at, consult, cutaway, dig, from_spring, is_chalked, open_game,
+  open_own_park, point_at, press_keys, put_rock, saved_routes, star_labels,
 }
 
 with test_tabs
@@ -65,4 +65,25 @@ test "tracing chalk from the spring digs no stray route when only one channel is
   expect saved_routes(tab, "your_own") == ["LURUUUULLLU", ""] and answer(tab) == ""
   tab.click("Skip to closing time")
   expect tab.is_visible("All 7 eruptions came in order.")
+}
+
+test "a channel that's held by its chalk can be filled in, and can't be rejoined once it's let go" {
+  set_time_limit(120s)
+  tab = open_game()
+  tab.click("The Drought")
+  for route in ["RUURRUUUU", "UULLULUUU"] { dig(tab, from_spring(route)) }
+  words = consult(tab)
+  tab.click("Show me")
+  dig(tab, [(7, 6), (6, 6), (7, 6)])
+  expect saved_routes(tab, "drought") == ["RUURRUUUU", ""]
+  expect answer(tab) == words and is_chalked(tab, 6, 5)
+
+  tab.click("Undo")
+  expect saved_routes(tab, "drought") == ["RUURRUUUU", "UULLULUUU"]
+  dig(tab, [(7, 6), (6, 6)])
+  expect saved_routes(tab, "drought") == ["RUURRUUUU", "L"]
+  dig(tab, [(6, 6), (6, 5), (5, 5), (5, 4)])
+  expect saved_routes(tab, "drought") == ["RUURRUUUU", "LULU"] and answer(tab) == words
+  dig(tab, [(5, 4), (5, 3), (4, 3), (4, 0)])
+  expect saved_routes(tab, "drought") == ["RUURRUUUU", "LULUULUUU"] and answer(tab) == ""
 }

@@ -195,6 +195,9 @@ pub fn headline(tab: BrowserTab) -> Text { tab.texts(css(".report h2"))[0] }
 
 pub fn pip_figures(tab: BrowserTab) -> List<Text> { tab.texts(css(".geyser.for-small dd")) }
 
+// The barrels that have entered, and those that are stored, have erupted and have overflowed.
+pub fn ledger(tab: BrowserTab) -> List<Text> { tab.texts(css(".ledger dd")) }
+
 // The titles of the parks that have a star of either kind.
 pub fn starred_parks(tab: BrowserTab) -> List<Text> { tab.texts(css("[role=tab]:has(.won)")) }
 
@@ -215,6 +218,22 @@ pub fn wait_for_answer(tab: BrowserTab) -> Text {
 pub fn consult(tab: BrowserTab) -> Text {
   tab.click("Ask the ranger")
   wait_for_answer(tab)
+}
+
+// The path of a route such as "LLUU", in a park whose spring is at (7, 6).
+pub fn from_spring(route: Str) -> List<(Int, Int)> {
+  var path: List<(Int, Int)> = [(7, 6)]
+  for done, step in route.bytes {
+    (column, row) = path[done]
+    path.push(match step {
+      'L' => (column - 1, row)
+      'R' => (column + 1, row)
+      'U' => (column, row - 1)
+      else => panic("a step is L, R or U")
+    })
+  }
+
+  path
 }
 
 // Two channels for Pip in the first park. One keeps the promise, and the other is too hot.

@@ -1,8 +1,9 @@
 // When a park gets its star, and which kind it gets.
 import test_tabs { BrowserTab, css }
 import ./helpers {
-  answer, clock, cold_path, consult, dig, go_to_minute, hasty_path, headline, open_game,
-  star_labels, starred_parks, wait_for_answer, winning_path,
+  answer, clock, cold_path, consult, dig, from_spring, go_to_minute, hasty_path, headline,
+  open_game, open_own_park, saved_routes, star_labels, starred_parks, straight_routes,
+  wait_for_answer, winning_path,
 }
 
 with test_tabs
@@ -62,6 +63,20 @@ test "a traced plan earns silver, even after a reload, and any other win earns g
   expect star_labels(tab) == ["solved"] and tab.count(css(".won svg")) == 1
   win_by(tab, [(7, 6)][..] + detour_path)
   expect star_labels(tab) == ["solved"]
+}
+
+test "a plan that was chalked earns silver after a reset, dug in the other order" {
+  set_time_limit(120s)
+  tab = open_own_park()
+  for route in straight_routes { dig(tab, from_spring(route)) }
+  _ = consult(tab)
+  for button in ["Show me", "Dismiss the answer", "Reset the park", "Reset"] { tab.click(button) }
+  tab.reload()
+  for route in ["RRRUUUUUU", "LLLUUULURUU"] { dig(tab, from_spring(route)) }
+  expect saved_routes(tab, "your_own") == ["RRRUUUUUU", "LLLUUULURUU"]
+  tab.click("Skip to closing time")
+  expect tab.is_visible("All 13 eruptions came in order.")
+    and star_labels(tab) == ["solved with help"]
 }
 
 test "words alone cost nothing" {

@@ -193,3 +193,12 @@ test "there's no notice on a first visit, or when part of the save was rescued" 
   tab.reload()
   expect not tab.is_visible(notice) and starred_parks(tab) == ["Opening Day"]
 }
+
+test "if the park that was open is unknown, the first one opens with its channels and no notice" {
+  tab = open_game()
+  dig(tab, winning_path)
+  tab.store(:local, "park", `"atlantis"`, is_heard: false)
+  tab.reload()
+  expect tab.texts(css("[role=tab][aria-selected=true]")) == ["Opening Day"]
+  expect pace(tab) == "65 min" and tab.count(css(".toast")) == 0
+}

@@ -1,7 +1,7 @@
 import json
 import test_tabs { css, wait }
 import ../helpers {
-  clock, color_at, color_of, dig, go_to_minute, headline, hold, open_game, winning_path,
+  clock, color_at, color_of, dig, go_to_minute, headline, hold, ledger, open_game, winning_path,
 }
 import ../rules/helpers as rules { setup_with, solution }
 import ../rules/notebook { Notebook }
@@ -50,13 +50,13 @@ test "the ledger and the meters show the minute on the clock" {
   dig(tab, winning_path)
   go_to_minute(tab, 200)
   expect tab.texts(css(".ledger dt")) == ["entered", "stored", "erupted", "overflowed"]
-  expect tab.texts(css(".ledger dd")) == ["2,000", "200", "300", "1,500"]
+  expect ledger(tab) == ["2,000", "200", "300", "1,500"]
   expect tab.texts(css(".meters span")) == ["100 in it", "93 °C", "100 in it", "51 °C"]
   track = tab.bounding_boxes(css(".meter"))[0].width
   bars = tab.bounding_boxes(css(".meter > div")).map(bar => (100.0 * bar.width / track).round())
   expect bars == [100.0, 91.0, 100.0, 39.0]
   go_to_minute(tab, 206)
-  expect tab.texts(css(".ledger dd")) == ["2,060", "100", "400", "1,560"]
+  expect ledger(tab) == ["2,060", "100", "400", "1,560"]
   expect tab.texts(css(".meters span")) == ["0 in it", "dry", "100 in it", "54 °C"]
 }
 

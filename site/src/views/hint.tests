@@ -1,9 +1,9 @@
 // Asking the ranger, and the steps from words to chalk to digging.
 import test_tabs { css, wait }
 import ../helpers {
-  answer, clock, cold_path, consult, dig, go_to_minute, headline, hold, is_chalked, open_game,
-  open_own_park, opening_detour, pip_figures, point_at, saved_routes, thinking, wait_for_answer,
-  winning_path,
+  answer, clock, cold_path, consult, dig, from_spring, go_to_minute, headline, hold, is_chalked,
+  open_game, open_own_park, opening_detour, pip_figures, point_at, put_rock, saved_routes,
+  star_labels, thinking, wait_for_answer, winning_path,
 }
 
 with test_tabs
@@ -62,6 +62,20 @@ test "Dig it for me puts back a kept channel that has been changed since" {
   tab.click("Skip to closing time")
   expect headline(tab) == "Promise kept!"
     and saved_routes(tab, "three_cheers")?.first() == "LUUUUUU"
+}
+
+test "Dig it for me fills in the channel of a geyser that the promise leaves out" {
+  set_time_limit(120s)
+  tab = open_own_park()
+  tab.click("Remove a turn")
+  dig(tab, from_spring("RRRUUUUUU"))
+  expect consult(tab)
+    == "Try a new plan. Pip’s would hold 110 barrels and pass 5 embers. Old Thunder’s would be filled in."
+  for button in ["Show me", "Dig it for me"] { tab.click(button) }
+  expect saved_routes(tab, "your_own") == ["LLUUULULUUR", ""]
+  tab.click("Skip to closing time")
+  expect tab.is_visible("All 6 eruptions came in order.")
+    and star_labels(tab) == ["solved with help"]
 }
 
 test "a double click on Show me doesn't dig" {
@@ -135,6 +149,16 @@ test "the ranger says when rock walls a geyser off, and when no way was found" {
   tab.click("Magma")
   for square in [(2, 3), (12, 3)] { dig(tab, [square]) }
   expect consult(tab) == "I couldn’t find a way. Try other rocks, another flow or another promise."
+}
+
+test "with the spring walled in, the ranger names the first geyser that's promised" {
+  set_time_limit(120s)
+  tab = open_own_park()
+  for square in [(6, 6), (8, 6), (7, 5)] { put_rock(tab, "Granite", square) }
+  expect consult(tab) == "Rock walls Pip off from the spring."
+  for turn in 1..=2 { tab.click("Give turn {turn} to Old Thunder") }
+  expect tab.texts(css(".sign h2")) == ["Old Thunder 3 times"] and answer(tab) == ""
+  expect consult(tab) == "Rock walls Old Thunder off from the spring."
 }
 
 test "channels that fill most of the ground get their detour" {

@@ -1,6 +1,7 @@
 import test_tabs { css, wait }
 import ../helpers {
-  color_of, dig, go_to_minute, hasty_path, headline, open_game, pip_figures, winning_path,
+  color_of, dig, from_spring, go_to_minute, hasty_path, headline, ledger, open_game, pip_figures,
+  winning_path,
 }
 
 with test_tabs
@@ -27,6 +28,24 @@ test "a player breaks the promise, makes a detour, and then keeps it" {
   tab.click("Play")
   wait(1s)
   expect headline(tab) == "Promise kept!"
+}
+
+test "Next park leads from Double Act to Your Park, where a win shows the tip in its place" {
+  set_time_limit(120s)
+  tab = open_game()
+  tab.click("Double Act")
+  for route in ["LUUUUUULL", "RUUURRUUU"] { dig(tab, from_spring(route)) }
+  tab.click("Skip to closing time")
+  expect tab.is_visible("All 24 eruptions came in order.")
+  expect ledger(tab) == ["4,320", "132", "2,880", "1,308"]
+
+  tab.click("Next park")
+  expect tab.texts(css("[role=tab][aria-selected=true]")) == ["Your Park"]
+  for route in ["UULLLULUUUR", "RRRUUUUUU"] { dig(tab, from_spring(route)) }
+  tab.click("Skip to closing time")
+  expect tab.is_visible("All 13 eruptions came in order.") and not tab.is_visible("Next park")
+  expect tab.texts(css(".tip"))
+    == ["Press a bead to change the promise. Pick a rock, and press a square to add or remove it."]
 }
 
 test "a rainbow appears once the promise is kept" {
