@@ -31,6 +31,27 @@ pub fn Square.touches(self, other: Square) -> Bool {
   (@column - other.column).abs() + (@row - other.row).abs() == 1
 }
 
+// The neighbors that are nearer to the target, with the more direct one first.
+pub fn steps_toward(from: Square, target: Square) -> List<Square> {
+  claim if from == target { result.is_empty() }
+  claim if from.touches(target) { result == [target] }
+  claim every next: Square {
+    if next.touches(from) { (result == [next]) == is_in_line(from, next, target) }
+  }
+
+  across = target.column - from.column
+  down = target.row - from.row
+  var steps = [from.moved(across.clamp(-1, 1), 0), from.moved(0, down.clamp(-1, 1))]
+  if down.abs() > across.abs() { steps.reverse() }
+  steps.filter_map(it => it).filter(square => square != from)
+}
+
+// Going on from `from` through its neighbor `next`, without turning, would reach the target.
+pub spec fn is_in_line(from: Square, next: Square, target: Square) -> Bool {
+  next.column - from.column == (target.column - from.column).clamp(-1, 1)
+    and next.row - from.row == (target.row - from.row).clamp(-1, 1)
+}
+
 pub type Rock = magma | granite
 
 pub type Ground {

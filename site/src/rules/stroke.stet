@@ -1,6 +1,6 @@
 // One drag of the spade, from the press until it's let go.
-import ./geyser { Geyser }
-import ./ground { Square }
+import ./departure { Departure }
+import ./ground { Square, steps_toward }
 import ./plan { Plan, Slot, slots }
 
 pub type Stroke {
@@ -55,13 +55,14 @@ pub fn begin(plan: Plan, square: Square) -> Stroke? {
   stroke
 }
 
+// Takes hold of a route at one of its squares, or at the spring, where all of it is left to rejoin.
 fn Stroke.pick_up(edit self, slot: Slot, square: Square) {
-  proved require @held is none and @dug.routes[slot].has(square)
+  proved require @held is none and (square == @dug.ground.spring or @dug.routes[slot].has(square))
 
-  position = @dug.routes[slot].find(square) else panic("the square isn't on that route")
+  position = @dug.routes[slot].find(square)
   @held = slot
-  @tail = @dug.routes[slot][position..]
-  @dug.cut_back(slot, position + 1)
+  @tail = @dug.routes[slot][position else 0..]
+  @dug.cut_back(slot, if position is some(at) { at + 1 } else { 0 })
 }
 
 pub fn Stroke.spade(self) -> Square {
@@ -97,65 +98,73 @@ pub fn Stroke.outcome(self) -> Plan {
   joined
 }
 
-// Backs up if the target is on the held route, and otherwise digs toward it until something is in
-// the way. A quick pointer skips squares, so the target may be anywhere. `chalk` is the ranger's
-// plan, if that's chalked.
+// A quick pointer skips squares, so the target may be anywhere. `chalk` is the ranger's, if there's
+// any.
 pub fn Stroke.drag_to(edit self, target: Square, chalk: Plan? = none) {
   claim terminates
   claim @original == old @original and @pointer == target
-  claim if old @held is not none { @held == old @held }
 
-  // It follows the pointer to the next square, or back to any that the route has passed.
+  // A stroke that holds a route goes on holding it, and moves its end.
   claim if old @held is some(slot) {
-    route = old @dug.routes[slot]
-    (if (old @dug).can_dig(slot, target) { @dug.routes[slot] == route + [target] })
-      and (if route.find(target) is some(at) { @dug.routes[slot] == route[..at + 1] })
-      and (if target == @dug.ground.spring { @dug.routes[slot].is_empty() })
+    @held == slot and follows_pointer(old @dug, @dug, slot, target)
   }
 
-  // However far the pointer jumps, nothing is filled in unless it lands on the route or the spring.
-  claim if old @held is some(slot) and target != @dug.ground.spring {
-    route = old @dug.routes[slot]
-    route.has(target)
-      or (route.size <= @dug.routes[slot].size and @dug.routes[slot][..route.size] == route)
-  }
-
-  // Setting off along a finished channel's chalk begins a detour, which can rejoin it anywhere.
-  spec plan = old @original
-  spec is_on_spring = old @held is none and old @pointer == plan.ground.spring
-  claim every slot: Slot {
-    if is_on_spring and follows_chalk(plan, slot, chalk, target) {
-      @held == slot
-        and @tail == plan.routes[slot]
-        and if target.touches(plan.ground.spring) { @dug.routes[slot] == [target] }
-    }
-  }
-
-  // Any other step from the spring into open ground starts a new route, unless both are finished.
-  spec is_tracing = is_on_spring and any slot: Slot { follows_chalk(plan, slot, chalk, target) }
-  spec is_open = plan.ground.is_diggable(target) and plan.slot_at(target) is none
-  claim if old @held is none and target.touches(plan.ground.spring) and is_open and not is_tracing {
-    if @held is some(slot) {
-      @dug.routes[slot] == [target] and not plan.is_finished(slot)
-    } else {
-      plan.is_finished(0) and plan.is_finished(1)
-    }
-  }
-
-  // From the spring, it takes the route that the pointer sets off straight along, or whose chalk it
-  // does. It takes no other, but to make room for a new one.
-  claim every slot: Slot {
-    if old @held is none and plan.routes[slot].first() is some(first) {
-      sets_off_along_it = is_on_spring
-        and (is_in_line(plan.ground.spring, first, target)
-          or follows_chalk(plan, slot, chalk, target))
-      if sets_off_along_it { @held == slot } else { @held != slot or is_least_loss(plan, slot) }
-    }
+  // One that holds none leaves the spring.
+  claim if old @held is none {
+    @has_left_by(departure.choose(@original, old @pointer, target, chalk), target)
   }
 
   if @held is none { @leave_spring(target, chalk) }
   @pointer = target
-  slot = @held else return
+  if @held is some(slot) { @move_spade(slot, target) }
+}
+
+// The spade follows the pointer to the next square, or back to any that the route has passed.
+// However far the pointer jumps, nothing is filled in unless it lands on the route or the spring.
+spec fn follows_pointer(before: Plan, after: Plan, slot: Slot, target: Square) -> Bool {
+  (route, moved) = (before.routes[slot], after.routes[slot])
+  if target == before.ground.spring { return moved.is_empty() }
+  if route.find(target) is some(at) { return moved == route[..at + 1] }
+  if before.can_dig(slot, target) { return moved == route + [target] }
+  route.size <= moved.size and moved[..route.size] == route
+}
+
+// It holds just the route that the departure takes. Unless that's a new one, all of its old course
+// is there to rejoin. A step to a square beside the spring digs just that square.
+spec fn Stroke.has_left_by(self, chosen: Departure?, target: Square) -> Bool {
+  match chosen {
+    none => @held is none
+    some(:along_route(slot)) => @held == slot
+      and @tail == @original.routes[slot]
+      and @dug.routes[slot].first() == @tail.first()
+    some(:along_chalk(slot)) => @held == slot
+      and @tail == @original.routes[slot]
+      and if target.touches(@dug.ground.spring) { @dug.routes[slot] == [target] }
+    some(:new_route(slot)) => @held == slot
+      and if target.touches(@dug.ground.spring) { @dug.routes[slot] == [target] }
+  }
+}
+
+fn Stroke.leave_spring(edit self, target: Square, chalk: Plan?) {
+  proved require @held is none
+
+  chosen = departure.choose(@dug, @pointer, target, chalk) else return
+  match chosen {
+    :along_route(slot) => @pick_up(slot, @dug.routes[slot][0])
+    :along_chalk(slot) => @pick_up(slot, @dug.ground.spring)
+    :new_route(slot) => {
+      @held = slot
+      @dug.cut_back(slot, 0)
+    }
+  }
+}
+
+// Backs up if the target is on the held route, and otherwise digs toward it until something is in
+// the way.
+fn Stroke.move_spade(edit self, slot: Slot, target: Square) {
+  proved require @held == slot
+  claim terminates
+  claim follows_pointer(old @dug, @dug, slot, target)
 
   if target == @dug.ground.spring {
     @dug.cut_back(slot, 0)
@@ -163,7 +172,9 @@ pub fn Stroke.drag_to(edit self, target: Square, chalk: Plan? = none) {
     @dug.cut_back(slot, position + 1)
   } else {
     spec before = @dug
+    spec kept = before.routes[slot].size
     while @dig_toward(slot, target) {
+      invariant kept <= @dug.routes[slot].size and @dug.routes[slot][..kept] == before.routes[slot]
       invariant if before.can_dig(slot, target) {
         identical(@dug, before) or @dug.routes[slot] == before.routes[slot] + [target]
       }
@@ -171,32 +182,6 @@ pub fn Stroke.drag_to(edit self, target: Square, chalk: Plan? = none) {
       decreases (@spade().column - target.column).abs() + (@spade().row - target.row).abs()
     }
   }
-}
-
-// Going on from `from` through its neighbor `next`, without turning, would reach the target.
-spec fn is_in_line(from: Square, next: Square, target: Square) -> Bool {
-  next.column - from.column == (target.column - from.column).clamp(-1, 1)
-    and next.row - from.row == (target.row - from.row).clamp(-1, 1)
-}
-
-// The route is a geyser's channel, and the straight way from the spring to the target begins on
-// open ground that's the first square of that geyser's chalk.
-spec fn follows_chalk(plan: Plan, slot: Slot, chalk: Plan?, target: Square) -> Bool {
-  any geyser: Geyser {
-    plan.leads_to(slot, geyser)
-      and chalk is some(wanted)
-      and wanted.route_to(geyser).first() is some(first)
-      and first.touches(plan.ground.spring)
-      and is_in_line(plan.ground.spring, first, target)
-      and plan.ground.is_diggable(first)
-      and plan.slot_at(first) is none
-  }
-}
-
-// The route leads nowhere, and the other one is finished or is at least as long.
-spec fn is_least_loss(plan: Plan, slot: Slot) -> Bool {
-  not plan.is_finished(slot)
-    and (plan.is_finished(1 - slot) or plan.routes[slot].size <= plan.routes[1 - slot].size)
 }
 
 fn Stroke.dig_toward(edit self, slot: Slot, target: Square) -> Bool {
@@ -213,83 +198,6 @@ fn Stroke.dig_toward(edit self, slot: Slot, target: Square) -> Bool {
   }
 
   false
-}
-
-fn Stroke.leave_spring(edit self, target: Square, chalk: Plan?) {
-  proved require @held is none
-  claim every slot: Slot {
-    spring = @dug.ground.spring
-    if @pointer == spring
-        and (old @dug).routes[slot].first() is some(first)
-        and is_in_line(spring, first, target) {
-      @held == slot
-    }
-  }
-
-  claim every slot: Slot {
-    plan = old @dug
-    is_tracing = @pointer == plan.ground.spring and follows_chalk(plan, slot, chalk, target)
-    is_tracing == (@held == slot and plan.is_finished(slot) and @dug.routes[slot].is_empty())
-      and if is_tracing { @tail == plan.routes[slot] }
-  }
-
-  ways = steps_toward(@spade(), target)
-
-  // A drag that slants, or has wandered round to that side, mustn't tear up a route.
-  sets_off_straight = @pointer == @dug.ground.spring and ways.size == 1
-  for square in ways {
-    if sets_off_straight
-        and slots.first_where(it => @dug.routes[it].first() == square) is some(slot) {
-      @pick_up(slot, square)
-      return
-    }
-
-    is_open = @dug.ground.is_diggable(square) and @dug.slot_at(square) is none
-    if is_open and sets_off_straight and chalked_slot(@dug, chalk, square) is some(slot) {
-      @held = slot
-      @tail = @dug.routes[slot]
-      @dug.cut_back(slot, 0)
-      return
-    }
-
-    if is_open and spare_slot(@dug) is some(slot) {
-      @held = slot
-      @dug.cut_back(slot, 0)
-      return
-    }
-  }
-}
-
-// The finished channel of the geyser whose chalk begins at that square.
-fn chalked_slot(plan: Plan, chalk: Plan?, square: Square) -> Slot? {
-  claim every slot: Slot {
-    (result == slot) == any geyser: Geyser {
-      plan.leads_to(slot, geyser) and chalk?.route_to(geyser).first() == square
-    }
-  }
-
-  wanted = try chalk
-  plan.slot_of(try Geyser.all.first_where(geyser => wanted.route_to(geyser).first() == square))
-}
-
-// A new route takes the place of the shortest one that leads nowhere.
-fn spare_slot(plan: Plan) -> Slot? {
-  slots.filter(slot => not plan.is_finished(slot)).min_by(slot => plan.routes[slot].size)
-}
-
-// The neighbors that are nearer to the target, with the more direct one first.
-fn steps_toward(from: Square, target: Square) -> List<Square> {
-  claim if from == target { result.is_empty() }
-  claim if from.touches(target) { result == [target] }
-  claim every next: Square {
-    if next.touches(from) { (result == [next]) == is_in_line(from, next, target) }
-  }
-
-  across = target.column - from.column
-  down = target.row - from.row
-  var steps = [from.moved(across.clamp(-1, 1), 0), from.moved(0, down.clamp(-1, 1))]
-  if down.abs() > across.abs() { steps.reverse() }
-  steps.filter_map(it => it).filter(square => square != from)
 }
 
 // Pressing on a channel and letting go again does it no harm.
