@@ -42,7 +42,7 @@ pub fn paint_old_course(pen: Pen, squares: [Square]) {
   line(pen, squares.map(square => center(square)), 26.0, "#fff6dc45")
 }
 
-// The ranger's plan. Its arrows are between the squares, and its rings go round the embers.
+// The chalk's arrows are between the squares, and its rings go round the embers.
 pub fn paint_chalk(pen: Pen, marks: [Mark], struck_out: [Square]) {
   for mark in marks {
     if mark.is_new_square { paint_chalk_ring(pen, center(mark.to)) }

@@ -1,5 +1,8 @@
 // What the ranger tells a player who asks for help. The searches only propose, and a whole day's
 // trial decides.
+//
+// What the page calls the ranger's plan is the `offer` in the code, and is always a Setup. Once
+// it's drawn on the ground, its channels are the `chalk`, which is always a Plan.
 import ./channel { Embers, barrels_per_square }
 import ./detour
 import ./geyser { Geyser }
@@ -19,7 +22,7 @@ pub type Answer {
   // The park as it would be with the ranger's channels. It may have been reshaped since `asked`.
   pub readonly offer: Setup? = none,
 }
-  // Any plan on offer keeps its park's promise. It can be dug, as every Plan can.
+  // An offer keeps its park's promise. It can be dug, as every Plan can.
   claim if @offer is some(offer) { Trial(offer).verdict == :kept }
   claim (@offer is not none) == (@advice is :detour(_) | :larger_plan)
 
@@ -68,40 +71,40 @@ fn offering(asked: Setup, advice: Advice, plan: Plan) -> Answer {
   Answer { asked, advice, offer }
 }
 
-// The answer as it applies to the park as it now is, if it still does. A plan lasts until it has
+// The answer as it applies to the park as it now is, if it still does. An offer lasts until it has
 // been dug, is blocked or would lose, and anything else until the park or a route changes.
 pub fn Answer.carried_to(self, now: Setup) -> Answer? {
   // It's the same advice with the same channels, among the player's own rocks, flow and promise.
   claim if result is some(carried) { carried.asked == @asked and carried.advice == @advice }
   claim if result is some(carried) { carried.opening() == @opening() }
-  claim if result?.offer is some(offer) {
-    offer.has_design_of(now) and @offer is some(first) and offer.plan.has_channels_of(first.plan)
+  claim if result?.offer is some(moved) {
+    moved.has_design_of(now) and @offer is some(offer) and moved.plan.has_channels_of(offer.plan)
   }
 
-  // A plan isn't lost while it can be dug and wins, unless the channels already match it.
+  // An offer isn't lost while it can be dug and wins, unless the channels already match it.
   claim every moved: Setup {
-    if @offer is some(first)
+    if @offer is some(offer)
         and moved.has_design_of(now)
-        and moved.plan.ground.spring == first.plan.ground.spring
-        and moved.plan.ground.vents == first.plan.ground.vents
-        and moved.plan.routes == first.plan.routes
+        and moved.plan.ground.spring == offer.plan.ground.spring
+        and moved.plan.ground.vents == offer.plan.ground.vents
+        and moved.plan.routes == offer.plan.routes
         and Trial(moved).verdict == :kept
         and not now.plan.has_channels_of(moved.plan) {
       result?.offer == moved
     }
   }
 
-  first = @offer else {
+  offer = @offer else {
     is_unchanged = now.is_same_park(@asked) and now.plan.routes == @asked.plan.routes
     return if is_unchanged { self } else { none }
   }
 
-  // Rock cuts a route short, which spoils the plan unless that route led nowhere.
-  plan = steps.to_plan(now.plan.ground, steps.of_plan(first.plan))
-  if not plan.has_channels_of(first.plan) or now.plan.has_channels_of(plan) { return none }
-  offer = Setup { ..now, plan }
-  if Trial(offer).verdict != :kept { return none }
-  Answer { ..self, offer }
+  // Rock cuts a route short, which spoils the offer unless that route led nowhere.
+  plan = steps.to_plan(now.plan.ground, steps.of_plan(offer.plan))
+  if not plan.has_channels_of(offer.plan) or now.plan.has_channels_of(plan) { return none }
+  moved = Setup { ..now, plan }
+  if Trial(moved).verdict != :kept { return none }
+  Answer { ..self, offer: moved }
 }
 
 pub fn Answer.words(self) -> Text {

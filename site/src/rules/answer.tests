@@ -106,13 +106,13 @@ fn offered_routes(answer: Answer?) -> List<Text>? { steps.of_plan(try answer?.of
 test "a plan outlasts just those rocks that neither block it nor make it lose" {
   routes: List<Text> = each(["LLLUUUUUU", "RRRUUUUUU"], ["LLLU", ""])
   answer = Answer(setup_with(:your_own, routes))
-  first = answer.offer else panic("there's no plan")
+  offer = answer.offer else panic("there's no plan")
   rock = each(Rock.all)
   var kept = 0
   for at in all_squares {
     // This is what the rock would do to the plan if that had been dug already.
-    dug = with_rock(first, rock, at)
-    survives = dug.plan.routes == first.plan.routes and Trial(dug).verdict == :kept
+    dug = with_rock(offer, rock, at)
+    survives = dug.plan.routes == offer.plan.routes and Trial(dug).verdict == :kept
     carried = answer.carried_to(with_rock(answer.asked, rock, at))
     expect carried?.offer == if survives { dug } else { none }
     if survives { kept += 1 }
@@ -123,10 +123,10 @@ test "a plan outlasts just those rocks that neither block it nor make it lose" {
 
 test "a plan outlasts just those flows and promises that it still keeps" {
   answer = Answer(setup_with(:your_own, ["LLLUUUUUU", "RRRUUUUUU"]))
-  first = answer.offer else panic("there's no plan")
+  offer = answer.offer else panic("there's no plan")
   round = order_of(each("ssB", "sBs", "ssBssB", "ss", "ssBs"))
   for flow in 1..=20 {
-    dug = Setup { ..first, flow, round }
+    dug = Setup { ..offer, flow, round }
     carried = answer.carried_to(Setup { ..answer.asked, flow, round })
     expect carried?.offer == if Trial(dug).verdict == :kept { dug } else { none }
   }

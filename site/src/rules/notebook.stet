@@ -177,18 +177,18 @@ pub fn Notebook.was_chalked(self, park: Park, plan: Plan) -> Bool {
   @chalked.has(Chalking(park, plan))
 }
 
-pub fn Notebook.record_chalk(edit self, park: Park, plan: Plan) {
+pub fn Notebook.record_chalk(edit self, park: Park, chalk: Plan) {
   claim every where_won: Park {
     every dug: Plan {
       @was_chalked(where_won, dug)
         == ((old self).was_chalked(where_won, dug)
-          or (where_won == park and dug.has_channels_of(plan)))
+          or (where_won == park and dug.has_channels_of(chalk)))
     }
   }
 
   claim identical(self, Notebook { ..old self, chalked: @chalked })
 
-  if not @was_chalked(park, plan) { @chalked.push(Chalking(park, plan)) }
+  if not @was_chalked(park, chalk) { @chalked.push(Chalking(park, chalk)) }
 }
 
 pub fn Notebook.record_win(edit self, park: Park, plan: Plan) {

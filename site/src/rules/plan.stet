@@ -1,4 +1,4 @@
-// The channels that the player has dug.
+// Two routes through one ground, such as those that the player has dug.
 import ./channel { Embers }
 import ./geyser { Geyser }
 import ./ground { Ground, Rock, Square }

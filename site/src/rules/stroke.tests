@@ -71,23 +71,23 @@ test "a slanting drag from the spring leaves a loose route alone, if there's roo
 }
 
 // The left channel's chalk sets off upward, and rejoins it at (5, 5). It's listed second.
-const chalked: Plan? = steps.to_plan(test_ground, ["RRUUUUUU", "ULLUUUUU"])
+const chalk_upward: Plan? = steps.to_plan(test_ground, ["RRUUUUUU", "ULLUUUUU"])
 const along_chalk = [spring, square(7, 5), square(5, 5)]
 
 test "setting off along chalk makes a detour in that geyser's channel, however quick it is" {
   path = each(along_chalk[..], [spring, square(7, 4), square(7, 5), square(5, 5)][..])
-  expect after(both, path, chalk: chalked) == ["ULLUUUUU", "RRUUUUUU"]
-  expect after(["LLUUUUUU", "R"], path, chalk: chalked) == ["ULLUUUUU", "R"]
+  expect after(both, path, chalk: chalk_upward) == ["ULLUUUUU", "RRUUUUUU"]
+  expect after(["LLUUUUUU", "R"], path, chalk: chalk_upward) == ["ULLUUUUU", "R"]
 }
 
 test "chalk takes hold of nothing if the drag slants, or its geyser has no finished channel" {
-  expect after(both, [spring, square(6, 4)], chalk: chalked) == both
-  expect after(both, [spring, square(6, 5), square(7, 5)], chalk: chalked) == both
-  expect after(["", "RRUUUUUU"], along_chalk, chalk: chalked) == ["ULL", "RRUUUUUU"]
-  expect after(["LLUUU"], along_chalk[..2], chalk: chalked) == ["LLUUU", "U"]
+  expect after(both, [spring, square(6, 4)], chalk: chalk_upward) == both
+  expect after(both, [spring, square(6, 5), square(7, 5)], chalk: chalk_upward) == both
+  expect after(["", "RRUUUUUU"], along_chalk, chalk: chalk_upward) == ["ULL", "RRUUUUUU"]
+  expect after(["LLUUU"], along_chalk[..2], chalk: chalk_upward) == ["LLUUU", "U"]
 }
 
 test "a route that's on the chalk's first square is picked up as usual" {
-  expect after(["LLUUUUUU", "UU"], [spring, square(7, 5), square(6, 5)], chalk: chalked)
+  expect after(["LLUUUUUU", "UU"], [spring, square(7, 5), square(6, 5)], chalk: chalk_upward)
     == ["LLUUUUUU", "UL"]
 }

@@ -78,9 +78,9 @@ pub fn close_park() {
   @saved.change(it => it.record_win(here, plan))
 }
 
-pub fn record_chalk(plan: Plan) {
+pub fn record_chalk(chalk: Plan) {
   here = @park
-  @saved.change(it => it.record_chalk(here, plan))
+  @saved.change(it => it.record_chalk(here, chalk))
 }
 
 // Returns false if there's nothing to dig from there.
@@ -119,7 +119,7 @@ pub fn toggle_rock(rock: Rock, square: Square) {
   change_to(Setup { ..@settled, plan: landscaping.toggle_rock(@settled.plan, rock, square) })
 }
 
-pub fn accept_offer(offer: Setup) {
+pub fn dig_offer(offer: Setup) {
   // "Dig it for me" never changes the rocks, the flow or the promise.
   proved require offer.has_design_of(@settled)
 

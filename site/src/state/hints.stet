@@ -1,6 +1,7 @@
 // The ranger's answer to a player who has asked for help.
 import worker
 import ../rules/answer { Answer }
+import ../rules/plan { Plan }
 import ../rules/sketch
 import ../rules/trial { Setup }
 import ./game
@@ -11,16 +12,16 @@ const longest_wait_for_worker = 2s
 var latest: Answer? = none
 var is_chalked = false
 
-// A plan outlasts a stroke that only passes through it, since that may yet be dropped.
+// An offer outlasts a stroke that only passes through it, since that may yet be dropped.
 pub live shown: Answer? =
   @latest?.carried_to(if @latest?.offer is none { game.setup } else { game.settled })
 
 live is_stale = @latest is not none and @shown is none
 pub live is_thinking = think.running
 
-pub live chalked: Setup? = if @is_chalked { @shown?.offer } else { none }
-pub live marks = @chalked.map(offer => sketch.marks(offer.plan, game.setup.plan)) else []
-pub live struck_out = @chalked.map(offer => sketch.struck_out(offer.plan, game.setup.plan)) else []
+pub live chalk: Plan? = if @is_chalked { @shown?.offer?.plan } else { none }
+pub live marks = @chalk.map(chalk => sketch.marks(chalk, game.setup.plan)) else []
+pub live struck_out = @chalk.map(chalk => sketch.struck_out(chalk, game.setup.plan)) else []
 
 pub fn ask() {
   claim never uses game.save
@@ -51,7 +52,7 @@ fn is_worker_ready() -> Bool {
   )
 }
 
-pub fn show_plan() {
+pub fn chalk_offer() {
   claim never uses game.save
 
   offer = @shown?.offer else return
@@ -59,8 +60,8 @@ pub fn show_plan() {
   @is_chalked = true
 }
 
-pub fn dig_plan() {
-  if @chalked is some(offer) { game.accept_offer(offer) }
+pub fn dig_offer() {
+  if @is_chalked and @shown?.offer is some(offer) { game.dig_offer(offer) }
 }
 
 pub fn dismiss() {

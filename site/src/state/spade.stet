@@ -79,7 +79,7 @@ fn walk_to(square: Square) {
   @cursor = game.digging?.spade() else square
 }
 
-fn drag_to(square: Square) { game.continue_stroke(square, hints.chalked?.plan) }
+fn drag_to(square: Square) { game.continue_stroke(square, hints.chalk) }
 
 fn lower_or_lift(square: Square) {
   @cursor = square

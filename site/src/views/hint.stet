@@ -43,13 +43,13 @@ view NextStep() {
     class="primary"
     on.keydown.enter={if event.repeat { event.prevent_default() }}
     on.click={
-      if hints.chalked is none {
-        hints.show_plan()
+      if hints.chalk is none {
+        hints.chalk_offer()
       } else if event.click_count <= 1 {
-        hints.dig_plan()
+        hints.dig_offer()
       }
     }
   >
-    if hints.chalked is none { "Show me" } else { "Dig it for me" }
+    if hints.chalk is none { "Show me" } else { "Dig it for me" }
   </button>
 }
