@@ -14,29 +14,29 @@ import ./survey { Survey }
 import ./trial { Setup, Trial }
 import ./walls
 
-pub type Advice = will_do | detour(Geyser) | larger_plan | walled_off(Geyser) | no_way_found
+pub type AnswerKind = will_do | detour(Geyser) | larger_plan | walled_off(Geyser) | no_way_found
 
 pub type Answer {
   pub readonly asked: Setup,
-  pub readonly advice: Advice,
+  pub readonly kind: AnswerKind,
   // The park as it would be with the ranger's channels. It may have been reshaped since `asked`.
   pub readonly offer: Setup? = none,
 }
   // An offer keeps its park's promise. It can be dug, as every Plan can.
   claim if @offer is some(offer) { Trial(offer).verdict == :kept }
-  claim (@offer is not none) == (@advice is :detour(_) | :larger_plan)
+  claim (@offer is not none) == (@kind is :detour(_) | :larger_plan)
 
 pub fn Answer.new(asked: Setup) -> Answer {
   claim result.asked == asked
   claim if result.offer is some(offer) { offer.has_design_of(asked) }
-  claim (result.advice == :will_do) == (Trial(asked).verdict == :kept)
+  claim (result.kind == :will_do) == (Trial(asked).verdict == :kept)
 
   // A geyser is never called walled off on a guess.
-  claim if result.advice is :walled_off(geyser) {
+  claim if result.kind is :walled_off(geyser) {
     asked.round.has(geyser) and walls.is_out_of_reach(asked.plan.ground, geyser)
   }
 
-  if Trial(asked).verdict == :kept { return Answer { asked, advice: :will_do } }
+  if Trial(asked).verdict == :kept { return Answer { asked, kind: :will_do } }
 
   survey = Survey(asked)
   if detour.shortest(survey, asked.plan) is some(found) {
@@ -47,11 +47,11 @@ pub fn Answer.new(asked: Setup) -> Answer {
 
   for geyser in Geyser.all {
     if asked.round.has(geyser) and walls.is_walled_off(asked.plan.ground, geyser) {
-      return Answer { asked, advice: :walled_off(geyser) }
+      return Answer { asked, kind: :walled_off(geyser) }
     }
   }
 
-  Answer { asked, advice: :no_way_found }
+  Answer { asked, kind: :no_way_found }
 }
 
 fn larger_plan(survey: Survey, dug: Plan) -> Plan? {
@@ -60,22 +60,23 @@ fn larger_plan(survey: Survey, dug: Plan) -> Plan? {
     else replanning.afresh(survey)
 }
 
-fn offering(asked: Setup, advice: Advice, plan: Plan) -> Answer {
-  proved require advice is :detour(_) | :larger_plan
+fn offering(asked: Setup, kind: AnswerKind, plan: Plan) -> Answer {
+  proved require kind is :detour(_) | :larger_plan
 
   offer = Setup { ..asked, plan }
   if plan.ground != asked.plan.ground or Trial(offer).verdict != :kept {
     panic("the search proposed a plan that doesn't keep the promise")
   }
 
-  Answer { asked, advice, offer }
+  Answer { asked, kind, offer }
 }
 
 // The answer as it applies to the park as it now is, if it still does. An offer lasts until it has
 // been dug, is blocked or would lose, and anything else until the park or a route changes.
 pub fn Answer.carried_to(self, now: Setup) -> Answer? {
-  // It's the same advice with the same channels, among the player's own rocks, flow and promise.
-  claim if result is some(carried) { carried.asked == @asked and carried.advice == @advice }
+  // It's the same kind of answer with the same channels, among the player's own rocks, flow and
+  // promise.
+  claim if result is some(carried) { carried.asked == @asked and carried.kind == @kind }
   claim if result is some(carried) { carried.opening() == @opening() }
   claim if result?.offer is some(moved) {
     moved.has_design_of(now) and @offer is some(offer) and moved.plan.has_channels_of(offer.plan)
@@ -121,7 +122,7 @@ pub fn Answer.words(self) -> Text {
 }
 
 fn Answer.opening(self) -> Text {
-  match @advice {
+  match @kind {
     :will_do => "These channels will do. Let the day run."
     :detour(geyser) => "Try a detour in {geyser.title}’s channel."
     :larger_plan => {

@@ -56,7 +56,7 @@ test "each park gets a plan whatever is dug, and the same one whichever channel 
     var setup = with_winding_channels(park.fresh_setup(), edit generator)
     setup.plan.cut_back(generator.below(2), generator.below(30))
     answer = Answer(setup)
-    expect answer.advice == :will_do or is_won_by(answer)
+    expect answer.kind == :will_do or is_won_by(answer)
 
     swapped = Answer(setup_with(park, steps.of_plan(setup.plan).reversed()))
     expect swapped.words() == answer.words()
@@ -89,7 +89,7 @@ test "rock is blamed only when it cuts a promised geyser off" {
 
 test "a way that passes through the other vent is no way" {
   roof = List.filled_by(6, i => square(4 + i, 1)) + [square(3, 0)]
-  expect Answer(own_park(own_magma, roof)).advice == :walled_off(:small)
+  expect Answer(own_park(own_magma, roof)).kind == :walled_off(:small)
 }
 
 test "a park isn't called walled off because it's cold, or has room for just one channel" {
@@ -156,7 +156,7 @@ test "a rock on a route that leads nowhere cuts it short in the plan too, which 
   asked = Setup { ..setup_with(:your_own, ["LUUUUUULL", "RRRUU"]), round: order_of("s") }
   answer = Answer(asked)
   pip = offered_routes(answer)?.first() else panic("there's no plan")
-  expect answer.advice == :detour(:small) and offered_routes(answer) == [pip, "RRRUU"]
+  expect answer.kind == :detour(:small) and offered_routes(answer) == [pip, "RRRUU"]
 
   carried = answer.carried_to(with_rock(asked, :granite, square(10, 6)))
   expect offered_routes(carried) == [pip, "RR"] and carried?.words() == answer.words()

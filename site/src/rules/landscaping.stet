@@ -12,8 +12,8 @@ pub fn toggle_rock(plan: Plan, rock: Rock, square: Square) -> Plan {
   changed
 }
 
-pub fn swap_beat(round: Round, beat: Size) -> Round {
-  List.filled_by(round.size, i => if i == beat { round[i].neighbor() } else { round[i] })
+pub fn swap_turn(round: Round, turn: Size) -> Round {
+  List.filled_by(round.size, i => if i == turn { round[i].neighbor() } else { round[i] })
 }
 
 pub fn lengthen(round: Round) -> Round { Round.of(round + [Geyser.small]) else round }

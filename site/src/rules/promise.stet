@@ -10,7 +10,7 @@ pub type Round = List<Geyser> where 1 <= it.size <= longest_round
 // `out_of_turn` has the position of the first eruption that broke the promise.
 pub type Verdict = kept | out_of_turn(position: Size) | too_few
 
-// Visitors can arrive partway through a round, so `start` is the beat that they see first.
+// Visitors can arrive partway through a round, so `start` is the turn that they see first.
 spec fn follows(round: Round, start: Int, order: [Geyser], count: Int) -> Bool {
   every i in 0..count { order[i] == round[(start + i) % round.size] }
 }
@@ -80,10 +80,10 @@ fn count_in_turn(round: Round, start: Size, order: [Geyser]) -> Size {
 }
 
 // Whatever the rule says, nobody is told that a promise was kept if a geyser in it never erupted.
-pub proof fn no_promised_geyser_stays_quiet(round: Round, order: [Geyser], beat: Size) {
-  require judge(round, order) == :kept and beat < round.size
-  claim order.has(round[beat])
+pub proof fn no_promised_geyser_stays_quiet(round: Round, order: [Geyser], turn: Size) {
+  require judge(round, order) == :kept and turn < round.size
+  claim order.has(round[turn])
 
   spec start = best_start(round, order)
-  prove order[if beat >= start { beat - start } else { beat + round.size - start }] == round[beat]
+  prove order[if turn >= start { turn - start } else { turn + round.size - start }] == round[turn]
 }

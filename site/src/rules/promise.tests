@@ -2,7 +2,7 @@ import ./geyser { order_of }
 
 fn verdict(round: Str, order: Str) -> Verdict { judge(order_of(round), order_of(order)) }
 
-test "the visitors may arrive at any beat of the round" {
+test "the visitors may arrive at any turn of the round" {
   expect verdict("ssB", each("ssBssBssB", "sBssBssBs", "BssBssBss", "BssBssBssBs")) == :kept
 }
 
@@ -17,7 +17,7 @@ test "one slip at the end of the day breaks the promise" {
   expect verdict("ssB", "ssBssBssBsB") == :out_of_turn(10)
 }
 
-test "what was promised is counted from the beat that fits for longest" {
+test "what was promised is counted from the turn that fits for longest" {
   expect promised(order_of("ssB"), order_of("sBsB")) == order_of("sBssBssBs")
 }
 

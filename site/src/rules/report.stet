@@ -67,7 +67,8 @@ pub fn Report.new(trial: Trial, now: Minute) -> Report {
       (Mood.waiting, "Warming up", "Nothing counts until {clock_time(warm_up_minutes)}.")
     :in_order_so_far =>
       (Mood.waiting, "No slips yet", "It has to last until {clock_time(day_minutes)}.")
-    :slipped(position) => (Mood.bad, "Promise broken", "{blame(trial, position)} {advice(trial)}")
+    :slipped(position) =>
+      (Mood.bad, "Promise broken", "{blame(trial, position)} {whom_to_slow(trial)}")
     :too_few => (Mood.bad, "Too quiet", shortfall(trial))
     :kept => (Mood.good, "Promise kept!", "All {trial.seen.size} eruptions came in order.")
   }
@@ -101,7 +102,7 @@ fn blame(trial: Trial, position: Size) -> Text {
   "At {clock_time(eruption.minute)}, {eruption.geyser.title} took {due.title}’s turn."
 }
 
-fn advice(trial: Trial) -> Text {
+fn whom_to_slow(trial: Trial) -> Text {
   eager = Geyser.all.first_where(geyser => is_too_frequent(trial, geyser))
     else return "The numbers are close, so try a small change."
   "Slow {eager.title} down, or hurry {eager.neighbor().title} up."

@@ -31,7 +31,7 @@ pub fn press(event: PointerEvent) {
   if layout.square_at(point_under(event)) is some(square) {
     lower(square)
   } else if @rock_in_hand is none {
-    advise()
+    say_where_to_drag()
   }
 }
 
@@ -102,17 +102,17 @@ fn lower(square: Square) {
   if @rock_in_hand is some(rock) {
     game.toggle_rock(rock, square)
   } else if not game.begin_stroke(square) {
-    advise()
+    say_where_to_drag()
   }
 }
 
 fn lift() {
-  if game.digging is some(stroke) and stroke.held is none { advise() }
+  if game.digging is some(stroke) and stroke.held is none { say_where_to_drag() }
   game.finish_stroke()
 }
 
-// Says what to try after a press that dug nothing, and doesn't repeat it while it's showing.
-action advise() {
+// This follows a press that dug nothing, and isn't repeated while it's showing.
+action say_where_to_drag() {
   skip if running
 
   if Geyser.all.all(geyser => game.setup.plan.is_connected(geyser)) {

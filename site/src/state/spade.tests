@@ -34,7 +34,7 @@ test "a drag that runs on into the sky ends at the vent" {
   expect pip_figures(tab) == ["100 barrels", "12 embers", "40 min"]
 }
 
-test "presses that dig nothing get one piece of advice" {
+test "presses that dig nothing are told just once where to drag" {
   tab = open_game()
   dig(tab, [(5, 2)])
   dig(tab, [(3, 0), (3, 3)])

@@ -9,10 +9,10 @@ import ../state/spade
 import ./controls { IconButton }
 
 pub view RoundEditor() {
-  for beat, geyser in game.setup.round key beat {
+  for turn, geyser in game.setup.round key turn {
     <IconButton
-      label="Give turn {beat + 1} to {geyser.neighbor().title}"
-      on.click={game.set_round(landscaping.swap_beat(game.setup.round, beat))}
+      label="Give turn {turn + 1} to {geyser.neighbor().title}"
+      on.click={game.set_round(landscaping.swap_turn(game.setup.round, turn))}
     >
       <span class="bead for-{geyser.name}"></span>
     </IconButton>
