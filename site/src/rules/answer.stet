@@ -28,7 +28,7 @@ pub type Answer {
 
 pub fn Answer.new(asked: Setup) -> Answer {
   claim result.asked == asked
-  claim if result.offer is some(offer) { offer.has_design_of(asked) }
+  claim if result.offer is some(offer) { offer.has_exact_design_of(asked) }
   claim (result.kind == :will_do) == (Trial(asked).verdict == :kept)
 
   // A geyser is never called walled off on a guess.
@@ -79,13 +79,15 @@ pub fn Answer.carried_to(self, now: Setup) -> Answer? {
   claim if result is some(carried) { carried.asked == @asked and carried.kind == @kind }
   claim if result is some(carried) { carried.opening() == @opening() }
   claim if result?.offer is some(moved) {
-    moved.has_design_of(now) and @offer is some(offer) and moved.plan.has_channels_of(offer.plan)
+    moved.has_exact_design_of(now)
+      and @offer is some(offer)
+      and moved.plan.has_channels_of(offer.plan)
   }
 
   // An offer isn't lost while it can be dug and wins, unless the channels already match it.
   claim every moved: Setup {
     if @offer is some(offer)
-        and moved.has_design_of(now)
+        and moved.has_exact_design_of(now)
         and moved.plan.ground.spring == offer.plan.ground.spring
         and moved.plan.ground.vents == offer.plan.ground.vents
         and moved.plan.routes == offer.plan.routes
@@ -95,10 +97,7 @@ pub fn Answer.carried_to(self, now: Setup) -> Answer? {
     }
   }
 
-  offer = @offer else {
-    is_unchanged = now.is_same_park(@asked) and now.plan.routes == @asked.plan.routes
-    return if is_unchanged { self } else { none }
-  }
+  offer = @offer else return if now.equals_ignoring_rock_order(@asked) { self } else { none }
 
   // Rock cuts a route short, which spoils the offer unless that route led nowhere.
   plan = steps.to_plan(now.plan.ground, steps.of_plan(offer.plan))

@@ -41,11 +41,7 @@ pub fn Park.started_over(self, setup: Setup) -> Setup {
 }
 
 pub fn Park.is_as_it_began(self, setup: Setup) -> Bool {
-  fresh = @fresh_setup()
-  setup.flow == fresh.flow
-    and setup.round == fresh.round
-    and setup.plan.routes == fresh.plan.routes
-    and setup.plan.ground.has_rocks_of(fresh.plan.ground)
+  setup.equals_ignoring_rock_order(@fresh_setup())
 }
 
 pub fn Park.next(self) -> Park? { Park.all.get(Int(self) + 1) }

@@ -9,17 +9,18 @@ import ./promise { Round, Verdict, rounds_needed }
 // Everything that decides how a day goes. Nothing is left to chance.
 pub data Setup { plan: Plan, flow: Flow, round: Round }
 
-// Whether two setups differ in nothing but what has been dug.
-pub fn Setup.is_same_park(self, other: Setup) -> Bool {
+// Like `==`, but for the order in which the rocks were put there, which a player can't see.
+pub fn Setup.equals_ignoring_rock_order(self, other: Setup) -> Bool {
   @flow == other.flow
     and @round == other.round
+    and @plan.routes == other.plan.routes
     and @plan.ground.spring == other.plan.ground.spring
     and @plan.ground.vents == other.plan.ground.vents
     and @plan.ground.has_rocks_of(other.plan.ground)
 }
 
 // The same ground, flow and promise, right down to the order in which the rocks are saved.
-pub spec fn Setup.has_design_of(self, other: Setup) -> Bool {
+pub spec fn Setup.has_exact_design_of(self, other: Setup) -> Bool {
   @plan.ground == other.plan.ground and @flow == other.flow and @round == other.round
 }
 

@@ -121,7 +121,7 @@ pub fn toggle_rock(rock: Rock, square: Square) {
 
 pub fn dig_offer(offer: Setup) {
   // "Dig it for me" never changes the rocks, the flow or the promise.
-  proved require offer.has_design_of(@settled)
+  proved require offer.has_exact_design_of(@settled)
 
   change_to(offer)
 }
