@@ -4,6 +4,7 @@ import test_tabs { BrowserTab, TestColor, becomes_true, css, open_blank_tab, rol
 import ./rules/helpers as rules { setup_with }
 import ./rules/notebook { Notebook }
 import ./rules/parks { Park }
+import ./rules/rescue
 import ./rules/trial { Setup }
 
 pub const cutaway = css("#cutaway")
@@ -50,7 +51,7 @@ pub fn store_park(tab: BrowserTab, park: Park, setup: Setup) {
 }
 
 pub fn saved_notebook(tab: BrowserTab) -> Notebook? {
-  notebook.read(tab.stored(:local, "notebook") else "")
+  rescue.read(tab.stored(:local, "notebook") else "")
 }
 
 pub fn saved_routes(tab: BrowserTab, park: Str) -> List<Text>? {

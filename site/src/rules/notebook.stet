@@ -1,7 +1,6 @@
 // What's kept between visits.
 import json { Json }
 import ./basin { Flow }
-import ./geyser { Geyser }
 import ./ground { Square }
 import ./parks { Park }
 import ./plan { Plan }
@@ -30,78 +29,6 @@ pub data Notebook {
 }
 
 pub Notebook is Json
-
-// Saved text may have been damaged, or written by another version. Only the parts that can't be
-// read are lost, so that a bad design doesn't take the stars with it. If nothing can be read, the
-// result is none.
-pub fn read(text: Str) -> Notebook? {
-  // Decoding skips names that it doesn't know, so a blank notebook may mean that nothing was read.
-  if json.try_decode<Notebook>(text) is some(whole) and whole != Notebook {} { return whole }
-
-  lenient = json.Options { allow_duplicates: true, keep_deeper_raw: true }
-  doc = json.parse_with(text, lenient) catch _ { return none }
-  if not has_anything_to_rescue(doc.root()) {
-    // A notebook that really is blank has lost nothing.
-    return doc.root().decode_strict<Notebook>() catch _ { none }
-  }
-
-  var notebook = Notebook {
-    won: readable_items<Text>(doc.at("won")),
-    won_with_help: readable_items<Text>(doc.at("won_with_help")),
-    chalked: readable_items<Chalking>(doc.at("chalked")),
-    design: salvage_design(doc.at("design")),
-  }
-
-  for park in doc.at("routes").as_object() else json.no_members {
-    if park.value.as_list() is none { continue }
-    notebook.routes[park.name] = items(park.value).map(route => Text(route.as_text() else ""))
-  }
-
-  notebook
-}
-
-// Whether there's a star, a chalked plan, a park's routes or any part of a design that can be read.
-fn has_anything_to_rescue(saved: json.Node) -> Bool {
-  for park in saved.at("routes").as_object() else json.no_members {
-    if park.value.as_list() is none { continue }
-    if items(park.value).is_empty() or has_readable<Text>(park.value) { return true }
-  }
-
-  design = saved.at("design")
-  has_readable<Text>(saved.at("won"))
-    or has_readable<Text>(saved.at("won_with_help"))
-    or has_readable<Chalking>(saved.at("chalked"))
-    or flow_in(design) is not none
-    or round_in(design) is not none
-    or has_readable<Square>(design.at("magma"))
-    or has_readable<Square>(design.at("granite"))
-}
-
-// A flow or a round that the workshop wouldn't allow goes back to what the park began with.
-fn salvage_design(saved: json.Node) -> Design? {
-  if saved.as_object() is none { return none }
-  fresh = Park.your_own.fresh_setup()
-  Design {
-    flow: flow_in(saved) else fresh.flow,
-    round: round_in(saved) else fresh.round,
-    magma: readable_items<Square>(saved.at("magma")),
-    granite: readable_items<Square>(saved.at("granite")),
-  }
-}
-
-fn flow_in(design: json.Node) -> Flow? { Flow.of(try design.at("flow").as_int()) }
-
-fn round_in(design: json.Node) -> Round? {
-  Round.of(design.at("round").decode<List<Geyser>>() catch _ { [] })
-}
-
-fn items(list: json.Node) -> List<json.Node> { (list.as_list() else json.no_items).list() }
-
-fn readable_items<T: Json + Owned>(list: json.Node) -> List<T> {
-  items(list).filter_map(item => some(item.decode<T>()) catch _ { none })
-}
-
-fn has_readable<T: Json + Owned>(list: json.Node) -> Bool { not readable_items<T>(list).is_empty() }
 
 pub fn Notebook.setup(self, park: Park) -> Setup {
   // Nothing that's saved can move a spring or a vent, or change a ranger's park but for its routes.

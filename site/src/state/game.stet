@@ -11,11 +11,12 @@ import ../rules/notebook { Notebook, Star }
 import ../rules/parks { Park }
 import ../rules/plan { Plan }
 import ../rules/promise { Round }
+import ../rules/rescue
 import ../rules/stroke { Stroke }
 import ../rules/trial { Setup, Trial }
 
 live saved =
-  storage.slot("notebook", Notebook {}, from_text: notebook.read, on.outside_change: catch_up())
+  storage.slot("notebook", Notebook {}, from_text: rescue.read, on.outside_change: catch_up())
 
 live last_opened = storage.slot("park", Text(""))
 
