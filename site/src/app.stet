@@ -1,5 +1,4 @@
 // A puzzle in which the player digs channels, so that two geysers erupt in a promised order.
-import browser
 import icons { Icon }
 import widgets/dialog
 import widgets/tabs
@@ -11,33 +10,20 @@ import ./rules/parks { Park }
 import ./state/commands
 import ./state/game
 import ./state/sound
-import ./state/spade
 import ./views/controls { Controls, IconButton }
 import ./views/cutaway { Cutaway }
 import ./views/gauges { GeyserCard, Ledger }
 import ./views/help { Help }
 import ./views/popups { Popups }
 import ./views/ranger { RangerReport, Sign }
+import ./views/steady_page { SteadyPage }
 import ./views/strip_chart { StripChart }
 
 // "Reset the park" changes nothing until the player has confirmed it.
 claim before game.reset_park() { dialog.confirm returned true }
 
 view Page() {
-  var height = 0.0
-
-  fn follow_height(page: HTMLElement) {
-    ResizeObserver(_ => @height = page.get_bounding_client_rect().height).observe(page)
-  }
-
-  // The page can't get shorter while the spade is down, or the browser would scroll it back, and
-  // move the ground.
-  <div
-    class="page light"
-    style.min-height="{if spade.is_down { @height } else { 0.0 }}px"
-    on.mount={follow_height(element)}
-    on.keydown={commands.press(event)}
-  >
+  <SteadyPage class="page light" on.keydown={commands.press(event)}>
     <header class="masthead">
       <h1>"Plumbing for Two Geysers"</h1>
       <IconButton label="Sound" aria-pressed={sound.is_on} on.click={sound.toggle()}>
@@ -65,7 +51,7 @@ view Page() {
       <toasts.ToastList/>
     </Popups>
     <tooltips.Tooltips/>
-  </div>
+  </SteadyPage>
 }
 
 view ParkTabs() {

@@ -8,6 +8,7 @@ import ../rules/geyser { Geyser }
 import ../rules/ground { all_squares }
 import ../rules/helpers as rules { setup_with, solution }
 import ../rules/parks { Park }
+import ../rules/plan { Plan }
 
 with test_tabs
 
