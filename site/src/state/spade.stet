@@ -8,15 +8,18 @@ import ./hints
 
 pub var cursor: Square? = none
 
-// The pointer that began the stroke. A second finger mustn't move or end it.
-var owner: Int? = none
+// A pointer that's pressed, and where it last was in the window.
+data Grip { pointer: Int, x: F64, y: F64 }
 
-// Where that pointer last was in the window. It's also heard to move when the page scrolls under
-// it.
-var owner_at = (0.0, 0.0)
+fn Grip.new(event: PointerEvent) -> Grip {
+  Grip { pointer: event.id, x: event.client_x, y: event.client_y }
+}
+
+// The pointer that began the stroke. A second finger mustn't move or end it.
+var grip: Grip? = none
 
 // A press counts until it's let go, even if it put down a rock or its stroke was dropped.
-pub live is_down = @owner is not none or game.digging is not none
+pub live is_down = @grip is not none or game.digging is not none
 
 var chosen_rock: Rock? = none
 pub live rock_in_hand = if game.park == :your_own { @chosen_rock } else { none }
@@ -24,10 +27,9 @@ pub live rock_in_hand = if game.park == :your_own { @chosen_rock } else { none }
 pub fn choose(rock: Rock?) { @chosen_rock = rock }
 
 pub fn press(event: PointerEvent) {
-  if event.button != 0 or (@owner is not none and @owner != event.id) { return }
+  if event.button != 0 or (@grip is not none and not has_grip(event)) { return }
   game.finish_stroke()
-  @owner = event.id
-  @owner_at = (event.client_x, event.client_y)
+  @grip = Grip(event)
   if layout.square_at(point_under(event)) is some(square) {
     lower(square)
   } else if @rock_in_hand is none {
@@ -37,23 +39,27 @@ pub fn press(event: PointerEvent) {
 
 pub fn move(event: PointerEvent) {
   if not event.touch { @cursor = layout.square_at(point_under(event)) }
-  if @owner == event.id and @owner_at != (event.client_x, event.client_y) {
-    @owner_at = (event.client_x, event.client_y)
+
+  // A pointer that's still is also heard to move when the page scrolls under it.
+  if has_grip(event) and @grip != Grip(event) {
+    @grip = Grip(event)
     drag_to(layout.nearest_square(point_under(event)))
   }
 }
 
 pub fn release(event: PointerEvent) {
-  if @owner != event.id { return }
-  @owner = none
+  if not has_grip(event) { return }
+  @grip = none
   lift()
 }
 
 pub fn interrupt(event: PointerEvent) {
-  if @owner != event.id { return }
-  @owner = none
+  if not has_grip(event) { return }
+  @grip = none
   game.cancel_stroke()
 }
+
+fn has_grip(event: PointerEvent) -> Bool { @grip?.pointer == event.id }
 
 pub fn hide_cursor() { @cursor = none }
 
@@ -88,7 +94,7 @@ fn lower_or_lift(square: Square) {
 
 // Losing the focus ends a stroke, since the key or button that would end it may never be heard.
 pub fn put_away() {
-  @owner = none
+  @grip = none
   hide_cursor()
   game.finish_stroke()
 }
