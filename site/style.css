@@ -173,28 +173,29 @@ canvas { display: block; width: 100% }
   #chart { grid-area: chart }
 }
 
-/* On a phone, the tabs wrap, and the slider gets a row of its own. */
+/* On a phone, everything is packed closer, so that the cutaway, the verdict and the ranger's answer fit
+   on the screen together. */
 @media (width < 34rem) {
-  [role=tablist] { flex-wrap: wrap; gap: 0 0.9rem; margin-inline-end: -0.5rem; padding-inline-end: 0.7rem }
-  [role=tab] { position: relative; font-size: 0.82rem }
+  .page { padding-top: 0 }
+
+  [role=tablist] { flex-wrap: wrap; gap: 0 0.9rem; margin-bottom: 0.4rem; margin-inline-end: -0.5rem; padding-inline-end: 0.7rem }
+  [role=tab] { position: relative; min-height: 2.75rem; font-size: 0.82rem }
 
   /* A star sits in the gap after its tab, so that winning it can't add a row and move the cutaway. */
   .won { position: absolute; inset-inline-start: 100%; translate: 0 -0.45rem }
   .won svg { width: 0.7rem }
 
-  .controls { gap: 0.2rem 0 }
-  .controls .play { flex: 1; padding-inline: 0 }
-  .controls input { order: 1; flex-basis: 90% }
-  .geyser { padding-inline: 0.55rem; font-size: 0.8rem }
-
-  /* The ranger's answer has to fit on the screen with the cutaway and the verdict. So what's above it
-     is packed closer, it takes the tip's place, and "Next park" goes beside the verdict. */
-  .page { padding-top: 0 }
-  [role=tablist] { margin-bottom: 0.4rem }
-  [role=tab] { min-height: 2.75rem }
   .park { gap: 0.4rem }
   .sign { padding-block: 0.6rem }
   .round { margin-block: 0.25rem }
+  .geyser { padding-inline: 0.55rem; font-size: 0.8rem }
+
+  /* The time's slider gets a row of its own. */
+  .controls { gap: 0.2rem 0 }
+  .controls .play { flex: 1; padding-inline: 0 }
+  .controls input { order: 1; flex-basis: 90% }
+
+  /* "Next park" goes beside the verdict, and the answer takes the tip's place. */
   .report { min-height: 10rem; display: grid; grid-template: 1fr / 1fr auto; gap: 0.25rem 0; padding-block: 0.4rem; line-height: 1.25 }
   .report > [role=status] { min-height: 3.45rem }
   .report h2 { margin: 0; line-height: 1.25 }
