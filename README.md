@@ -119,7 +119,7 @@ These hold for any ground, channels, flow and promise. The proofs are about site
 
 - The day starts dry, with the park's own flow, channels and embers. Every minute then follows by "How a geyser works", which allows just one next minute.
 - The water that has entered is the flow times the minutes since dawn, and equals what's stored, erupted and overflowed, in whole barrels. No channel holds less than nothing, or more than its length allows.
-- Water leaves a channel only by erupting, and none overflows while a channel is short, unless that one has just erupted. A refill counts as stolen just when the thief's neighbor has room and is about to get nothing.
+- Water leaves a channel only by erupting, and none overflows in a minute that leaves a channel short, unless that one has just erupted. A refill counts as stolen just when the thief's neighbor has room and is about to get nothing.
 - A geyser fires only if it was full and at 100 °C the minute before, and one that's ready is never passed over.
 - The promise is judged exactly by "How a park is won", so it's never kept if a promised geyser stays quiet. The ranger says "Promise kept!" just when it's 18:00 and the promise was kept.
 - The chart is given the eruptions that are judged, with their own times, and the repeated round. The two are equal just when the promise is kept, and first differ at the eruption that's blamed.
